@@ -1,0 +1,53 @@
+import erosion { Problem, Survey, Terrain }
+
+fn square() -> Survey { Survey { width: 2, heights: [1, 2, 3, 4] } }
+
+test "a new terrain has the heights that it was given" (heights: List<i32>, last: i32) {
+  numbers = heights.map(height => Int(height)) + [Int(last)]
+  expect Terrain.new(Survey { width: 1, heights: numbers }).heights() == numbers
+}
+
+test "a map has to be a rectangle with a way out" {
+  expect Terrain.new(Survey { ..square(), heights: [] }) fails :no_cells
+  expect Terrain.new(Survey { ..square(), width: each(0, -2) }) fails :no_cells
+  expect Terrain.new(Survey { ..square(), width: each(3, 5, Int.max_value()) }) fails :uneven_rows
+  expect Terrain.new(Survey { ..square(), open_edges: [] }) fails :no_open_edge
+}
+
+test "a height has to fit in 32 bits" {
+  height = each(1 << 31, -(1 << 31) - 1)
+  expect Terrain.new(Survey { width: 2, heights: [0, height] }) fails :height_out_of_range(1)
+}
+
+test "a layer needs one number for each cell" {
+  expect Terrain.new(Survey { ..square(), hardness: :per_cell([1, 2, 3]) }) fails :wrong_layer_size(
+    :hardness
+  )
+  expect Terrain.new(Survey {
+    ..square(),
+    rainfall: :per_cell([1, 2, 3, 4, 5]),
+  }) fails :wrong_layer_size(:rainfall)
+}
+
+test "a layer's numbers are from 0 to 65,535" {
+  _ = Terrain.new(Survey { ..square(), hardness: :everywhere(0), rainfall: :everywhere(65_535) })
+  bad = each(-1, 65_536)
+  expect Terrain.new(Survey { ..square(), hardness: :everywhere(bad) }) fails :layer_out_of_range(
+    :hardness,
+    0,
+  )
+  expect Terrain.new(Survey {
+    ..square(),
+    rainfall: :per_cell([0, 0, bad, 0]),
+  }) fails :layer_out_of_range(:rainfall, 2)
+}
+
+test "a fixed cell has to be on the map" {
+  expect Terrain.new(Survey { ..square(), fixed: [0, 4] }) fails :no_such_fixed_cell(4)
+  expect Terrain.new(Survey { ..square(), fixed: [-1] }) fails :no_such_fixed_cell(-1)
+}
+
+test "a problem says which cell is at fault" {
+  expect "{Problem.layer_out_of_range(:rainfall, 7)}"
+    == "the rainfall of cell 7 isn't from 0 to 65535"
+}
