@@ -6,12 +6,14 @@ pub module
 import ./grid as grids { Grid }
 import ./ground { Ground }
 import ./survey as surveys
+import ./waters as water
 
 pub type Edge = grids.Edge
 pub type Layer = surveys.Layer
 pub type LayerName = surveys.LayerName
 pub type Problem = surveys.Problem
 pub type Survey = surveys.Survey
+pub type Waters = water.Waters
 
 // A map that water can wear down.
 pub type Terrain { grid: Grid, cells: List<Ground> }
@@ -22,3 +24,6 @@ pub fn Terrain.new(survey: Survey) -> Terrain fails Problem {
 
 // The height of each cell's ground, which may be under a lake.
 pub fn Terrain.heights(self) -> List<Int> { @cells.map(cell => Int(cell.height)) }
+
+// Works out the drainage of the ground as it is now.
+pub fn Terrain.waters(self) -> Waters { Waters.of(@grid, @cells) }

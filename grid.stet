@@ -21,3 +21,28 @@ pub fn Grid.is_open(self, cell: Int) -> Bool {
     :west => x == 0
   })
 }
+
+// The distance between two cells' centers, in tenths of a cell.
+pub type Run = u8 where 10 <= it <= 14
+
+// Where two steps are equally good, water takes the one that's listed first.
+const steps: [(Int, Int); 8] = [
+  (0, -1),
+  (1, 0),
+  (0, 1),
+  (-1, 0),
+  (1, -1),
+  (1, 1),
+  (-1, 1),
+  (-1, -1),
+]
+
+// Visits each of the cells around this one, of which there are eight unless it's on an edge.
+pub inline fn Grid.each_neighbor(self, cell: Int, visit: fn(Int, Run)) {
+  (x, y) = (cell % @width, cell / @width)
+  for (dx, dy) in steps {
+    if 0 <= x + dx < @width and 0 <= y + dy < @rows {
+      visit(cell + dy * @width + dx, if dx == 0 or dy == 0 { 10 } else { 14 })
+    }
+  }
+}

@@ -1,0 +1,110 @@
+// Finds the way that water takes from every cell to an outlet.
+//
+// Imagine the sea rising from the open edges. Each cell is linked, as the sea reaches it, to a
+// neighbor that the sea has reached already, so the links can't form a loop. A hollow stays dry
+// until the sea comes over the lowest point of its rim, and that's the level of its lake.
+import ./grid { Grid, Run }
+import ./ground { Ground }
+
+// One cell's part in the drainage.
+pub data Link {
+  cell: u32,
+  level: i32,  // The height of the lake's surface, or else of the ground.
+  next: u32?,  // The position of the link that its water runs to. An outlet has none.
+  run: Run,    // The distance to that link.
+}
+
+// Each link comes after the one that it drains to, so a pass in order goes upstream.
+pub type Drainage { pub readonly links: List<Link>, pub readonly positions: List<u32> }
+
+pub fn Drainage.of(grid: Grid, cells: [Ground]) -> Drainage {
+  require cells.size == grid.size()
+
+  var rising = List.filled_by(cells.size, cell => (cells[cell].height, u32(cell)))
+  rising.sort_by_int(((height, _)) => height)
+
+  var flood = Flood {
+    links: [],
+    spots: cells.map(cell => Spot { level: cell.height, position: unlinked }),
+  }
+
+  for contour in rising.chunks_by(((height, _)) => height) {
+    // Every way off a flat is found before any is followed, so that water takes the nearest.
+    first = flood.links.size
+    for (_, cell) in contour { flood.link_downhill(grid, cell) }
+    flood.spread(grid, first)
+  }
+
+  Drainage { links: take flood.links, positions: flood.spots.map(spot => spot.position) }
+}
+
+// The rain that passes through each link, including its own.
+pub fn Drainage.flows(self, cells: [Ground]) -> List<Int> {
+  var flows = @links.map(link => Int(cells[link.cell].rain))
+  for at, link in reverse @links {
+    if link.next is some(next) { flows[next] += flows[at] }
+  }
+
+  flows
+}
+
+const unlinked: u32 = 0xffff_ffff
+
+// A cell's level is the height of its ground until it's linked.
+data Spot { level: i32, position: u32 }
+
+type Flood { links: List<Link>, spots: List<Spot> }
+
+fn Flood.add(edit self, link: Link) {
+  @spots[link.cell] = Spot { level: link.level, position: u32(@links.size) }
+  @links.push(link)
+}
+
+// Links a cell down its steepest slope, or makes it an outlet. If it can be neither, it's on a flat
+// or in a hollow, and is left for `spread` to reach.
+fn Flood.link_downhill(edit self, grid: Grid, cell: u32) {
+  var link = Link { cell, level: @spots[cell].level, next: none, run: 10 }, steepest_drop = 0
+  grid.each_neighbor(cell, (neighbor, run) => {
+    spot = @spots[neighbor]
+    drop = Int(link.level) - spot.level
+    if spot.position != unlinked and drop * link.run > steepest_drop * run {
+      (link.next, link.run, steepest_drop) = (spot.position, run, drop)
+    }
+  })
+
+  if link.next is not none or grid.is_open(cell) { @add(link) }
+}
+
+// Links the flats and hollows that can be reached from the links at `first` and after.
+fn Flood.spread(edit self, grid: Grid, first: Size) {
+  var at = first
+  while at < @links.size {
+    Link { cell, level, .. } = @links[at]
+    grid.each_neighbor(cell, (neighbor, run) => {
+      spot = @spots[neighbor]
+      if spot.position == unlinked and spot.level <= level {
+        @add(Link { cell: u32(neighbor), level, next: u32(at), run })
+        if spot.level < level { @fill_hollow(grid, @links.size - 1) }
+      }
+    })
+
+    at += 1
+  }
+}
+
+// Links the rest of the hollow that the link at `first` is in. Doing that at once gives a lake one
+// spill point, even if its rim is equally low in several places.
+fn Flood.fill_hollow(edit self, grid: Grid, first: Size) {
+  var at = first
+  while at < @links.size {
+    Link { cell, level, .. } = @links[at]
+    grid.each_neighbor(cell, (neighbor, run) => {
+      spot = @spots[neighbor]
+      if spot.position == unlinked and spot.level < level {
+        @add(Link { cell: u32(neighbor), level, next: u32(at), run })
+      }
+    })
+
+    at += 1
+  }
+}

@@ -1,0 +1,82 @@
+import erosion { Survey, Terrain }
+import ./maps { Sketch, all_cells, is_on_open_edge, neighbors, rain_on }
+
+// Drowns the whole map, and lets water run off wherever it can until none moves.
+fn settled_levels(survey: Survey) -> List<Int> {
+  var levels = all_cells(survey).map(cell => {
+    if is_on_open_edge(survey, cell) { survey.heights[cell] } else { Int.max_value() }
+  })
+
+  around = all_cells(survey).map(cell => neighbors(survey, cell))
+  loop {
+    before = copy levels
+    for cell, height in survey.heights {
+      for other in around[cell] { levels[cell] = min(levels[cell], max(height, levels[other])) }
+    }
+
+    if levels == before { return levels }
+  }
+}
+
+test "hollows fill to where the water can run off" (sketch: Sketch) {
+  survey = sketch.survey()
+  waters = Terrain.new(survey).waters()
+  expect all_cells(survey).map(cell => waters.level(cell)) == settled_levels(survey)
+}
+
+test "every cell drains to an open edge, with no loop and no step uphill" (sketch: Sketch) {
+  survey = sketch.survey()
+  waters = Terrain.new(survey).waters()
+  for cell in all_cells(survey) {
+    route = waters.route(cell)
+    expect route[0] == cell and is_on_open_edge(survey, route[route.size - 1])
+    expect Set.of(route).size == route.size
+    if waters.downstream(cell) is some(next) {
+      expect route[1] == next and neighbors(survey, cell).has(next)
+      expect waters.level(next) <= waters.level(cell)
+    }
+  }
+}
+
+test "water takes the steepest way down" (sketch: Sketch) {
+  survey = sketch.survey()
+  waters = Terrain.new(survey).waters()
+  for cell in all_cells(survey) {
+    taken = waters.downstream(cell).map(next => slope(survey, waters, cell, next)) else 0
+    expect neighbors(survey, cell).all(other => slope(survey, waters, cell, other) <= taken)
+  }
+}
+
+// A diagonal is 1.4 cells long.
+fn slope(survey: Survey, waters: erosion.Waters, from: Int, to: Int) -> Int {
+  is_straight = from % survey.width == to % survey.width or from / survey.width == to / survey.width
+  (waters.level(from) - waters.level(to)) * if is_straight { 14 } else { 10 }
+}
+
+test "a cell's flow is the rain on all the cells that drain through it" (sketch: Sketch) {
+  survey = sketch.survey()
+  waters = Terrain.new(survey).waters()
+  var flows = List.filled(survey.heights.size, 0)
+  for source in all_cells(survey) {
+    for cell in waters.route(source) { flows[cell] += rain_on(survey, source) }
+  }
+
+  expect all_cells(survey).map(cell => waters.flow(cell)) == flows
+}
+
+test "water crosses a hollow and climbs out by the open edge" {
+  waters = Terrain.new(Survey { width: 5, heights: [0, 9, 2, 5, 4], open_edges: [:east] }).waters()
+  expect waters.route(0) == [0, 1, 2, 3, 4]
+  expect [0, 1, 2, 3, 4].map(cell => waters.level(cell)) == [9, 9, 5, 5, 4]
+}
+
+test "a flat drains to its nearest way off" {
+  survey = Survey { width: 6, heights: [7, 7, 7, 7, 7, 7], open_edges: [:west, :east] }
+  waters = Terrain.new(survey).waters()
+  expect waters.route(2) == [2, 1, 0] and waters.route(3) == [3, 4, 5]
+}
+
+test "water runs along an open edge while that leads downhill" {
+  waters = Terrain.new(Survey { width: 3, heights: [3, 2, 1] }).waters()
+  expect waters.route(0) == [0, 1, 2]
+}

@@ -1,0 +1,63 @@
+// Random maps for the other tests, and plain answers about their shape.
+import erosion { Edge, Survey }
+import random
+
+// A few heights make many ties, flats and lakes. The extremes try the arithmetic.
+pub type Relief = terraced | hilly | extreme
+type Side = Int where 1 <= it <= 9
+
+pub data Sketch { width: Side, rows: Side, relief: Relief, edge: Edge, seed: u32 }
+
+pub fn Sketch.survey(self) -> Survey {
+  var rng = random.new(@seed)
+  var heights = List<Int>(), hardness = List<Int>(), rainfall = List<Int>(), fixed = List<Int>()
+  for cell in 0..@width * @rows {
+    heights.push(match @relief {
+      :terraced => rng.below(4)
+      :hilly => rng.below(2000) - 500
+      :extreme => [-(1 << 31), (1 << 31) - 1, 0][rng.below(3)]
+    })
+
+    hardness.push([0, 1, 5, 100, 65_535][rng.below(5)])
+    rainfall.push([0, 1, 100, 100, 65_535][rng.below(5)])
+    if rng.below(8) == 0 { fixed.push(cell) }
+  }
+
+  var open_edges: List<Edge> = [@edge]
+  for edge in Edge.all {
+    if rng.below(3) == 0 { open_edges.push(edge) }
+  }
+
+  Survey {
+    width: @width,
+    heights,
+    open_edges,
+    hardness: :per_cell(hardness),
+    rainfall: :per_cell(rainfall),
+    fixed,
+  }
+}
+
+pub fn all_cells(survey: Survey) -> List<Int> { List.filled_by(survey.heights.size, cell => cell) }
+
+pub fn neighbors(survey: Survey, cell: Int) -> List<Int> {
+  width = survey.width
+  all_cells(survey).filter(other => {
+    max((other % width - cell % width).abs(), (other / width - cell / width).abs()) == 1
+  })
+}
+
+pub fn is_on_open_edge(survey: Survey, cell: Int) -> Bool {
+  Survey { width, heights, open_edges, .. } = survey
+  (open_edges.has(:north) and cell < width)
+    or (open_edges.has(:south) and cell + width >= heights.size)
+    or (open_edges.has(:west) and cell % width == 0)
+    or (open_edges.has(:east) and (cell + 1) % width == 0)
+}
+
+pub fn rain_on(survey: Survey, cell: Int) -> Int {
+  match survey.rainfall {
+    :everywhere(rain) => rain
+    :per_cell(rains) => rains[cell]
+  }
+}

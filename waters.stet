@@ -1,0 +1,36 @@
+// Answers questions about the water on a map.
+import ./drainage { Drainage }
+import ./grid { Grid }
+import ./ground { Ground }
+
+// Where the water lies and runs at one moment. It doesn't change as its terrain goes on aging.
+// A method that takes a cell's number requires it to be on the map.
+pub type Waters { drainage: Drainage, flows: List<Int> }
+
+internal fn Waters.of(grid: Grid, cells: [Ground]) -> Waters {
+  drainage = Drainage.of(grid, cells)
+  Waters { flows: drainage.flows(cells), drainage }
+}
+
+// The neighbor that a cell's water runs to, or none if the water leaves the map there.
+pub fn Waters.downstream(self, cell: Int) -> Int? {
+  next = try @drainage.links[@drainage.positions[cell]].next
+  Int(@drainage.links[next].cell)
+}
+
+// The cells that water passes through, from this one to its outlet.
+pub fn Waters.route(self, cell: Int) -> List<Int> {
+  var route: List<Int> = [cell], here = cell
+  while @downstream(here) is some(next) {
+    route.push(next)
+    here = next
+  }
+
+  route
+}
+
+// The height of the lake over a cell, or of its ground if there's no lake.
+pub fn Waters.level(self, cell: Int) -> Int { @drainage.links[@drainage.positions[cell]].level }
+
+// The rain that falls on a cell and on every cell that drains through it.
+pub fn Waters.flow(self, cell: Int) -> Int { @flows[@drainage.positions[cell]] }
