@@ -5,10 +5,13 @@ pub module
 
 import ./grid as grids { Grid }
 import ./ground { Ground }
+import ./regions
 import ./survey as surveys
 import ./waters as water
 
+pub type Basin = regions.Basin
 pub type Edge = grids.Edge
+pub type Lake = regions.Lake
 pub type Layer = surveys.Layer
 pub type LayerName = surveys.LayerName
 pub type Problem = surveys.Problem

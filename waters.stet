@@ -2,14 +2,20 @@
 import ./drainage { Drainage }
 import ./grid { Grid }
 import ./ground { Ground }
+import ./regions { Basin, Lake }
 
 // Where the water lies and runs at one moment. It doesn't change as its terrain goes on aging.
 // A method that takes a cell's number requires it to be on the map.
-pub type Waters { drainage: Drainage, flows: List<Int> }
+pub type Waters {
+  drainage: Drainage,
+  flows: List<Int>,  // These two are in the order of the drainage's links.
+  depths: List<u32>,
+}
 
 internal fn Waters.of(grid: Grid, cells: [Ground]) -> Waters {
   drainage = Drainage.of(grid, cells)
-  Waters { flows: drainage.flows(cells), drainage }
+  depths = drainage.links.map(link => u32(Int(link.level) - cells[link.cell].height))
+  Waters { flows: drainage.flows(cells), depths, drainage }
 }
 
 // The neighbor that a cell's water runs to, or none if the water leaves the map there.
@@ -34,3 +40,9 @@ pub fn Waters.level(self, cell: Int) -> Int { @drainage.links[@drainage.position
 
 // The rain that falls on a cell and on every cell that drains through it.
 pub fn Waters.flow(self, cell: Int) -> Int { @flows[@drainage.positions[cell]] }
+
+// Every lake, from the one that holds the most water. A hollow counts even if no rain falls on it.
+pub fn Waters.lakes(self) -> List<Lake> { regions.find_lakes(@drainage.links, @depths) }
+
+// Every drainage basin, from the one with the most cells. Each cell is in exactly one.
+pub fn Waters.basins(self) -> List<Basin> { regions.find_basins(@drainage.links) }

@@ -1,0 +1,60 @@
+import erosion { Basin, Lake, Survey, Terrain }
+import ./maps { Sketch, all_cells, neighbors }
+
+test "a crater fills to the notch in its rim" {
+  heights = [[9, 9, 9, 9], [9, 1, 3, 9], [9, 9, 6, 9], [9, 9, 2, 9]].flat_map(row => copy row[..])
+
+  waters = Terrain.new(Survey { width: 4, heights }).waters()
+  expect waters.lakes() == [Lake { level: 6, spill: 10, volume: 8, cells: [5, 6] }]
+}
+
+test "one lake spills into the next" {
+  survey = Survey { width: 6, heights: [9, 1, 8, 3, 5, 0], open_edges: [:east] }
+  expect Terrain.new(survey).waters().lakes() == [
+    Lake { level: 8, spill: 2, volume: 7, cells: [1] },
+    Lake { level: 5, spill: 4, volume: 2, cells: [3] },
+  ]
+}
+
+test "a lake with two equal ways out takes one of them" {
+  survey = Survey { width: 6, heights: [5, 1, 1, 1, 1, 5], open_edges: [:west, :east] }
+  waters = Terrain.new(survey).waters()
+  expect waters.lakes() == [Lake { level: 5, spill: 0, volume: 16, cells: [1, 2, 3, 4] }]
+}
+
+test "the lakes are the connected pieces of the flooded ground" (sketch: Sketch) {
+  survey = sketch.survey()
+  waters = Terrain.new(survey).waters()
+  lakes = waters.lakes()
+  flooded = all_cells(survey).filter(cell => waters.level(cell) > survey.heights[cell])
+  expect lakes.flat_map(lake => lake.cells).sorted() == flooded
+  expect lakes.map(lake => -lake.volume).is_sorted()
+
+  for lake in lakes {
+    expect lake.volume == lake.cells.sum(cell => lake.level - survey.heights[cell])
+    expect survey.heights[lake.spill] == lake.level
+    for cell in lake.cells {
+      expect waters.level(cell) == lake.level
+      expect waters.route(cell).first_where(later => not lake.cells.has(later)) == lake.spill
+      expect neighbors(survey, cell).all(other => flooded.has(other) == lake.cells.has(other))
+    }
+  }
+}
+
+test "a ridge divides two basins" {
+  survey = Survey { width: 5, heights: [3, 4, 9, 2, 1], open_edges: [:west, :east] }
+  expect Terrain.new(survey).waters().basins()
+    == [Basin { outlet: 4, cells: [2, 3, 4] }, Basin { outlet: 0, cells: [0, 1] }]
+}
+
+test "each cell is in the basin of the outlet that it drains to" (sketch: Sketch) {
+  survey = sketch.survey()
+  waters = Terrain.new(survey).waters()
+  basins = waters.basins()
+  expect basins.flat_map(basin => basin.cells).sorted() == all_cells(survey)
+  expect basins.map(basin => -basin.cells.size).is_sorted()
+  for basin in basins {
+    expect basin.cells
+      == all_cells(survey).filter(cell => waters.route(cell).last() == basin.outlet)
+  }
+}
