@@ -6,6 +6,7 @@ pub module
 import ./grid as grids { Grid }
 import ./ground { Ground }
 import ./regions
+import ./rivers
 import ./survey as surveys
 import ./waters as water
 
@@ -15,6 +16,7 @@ pub type Lake = regions.Lake
 pub type Layer = surveys.Layer
 pub type LayerName = surveys.LayerName
 pub type Problem = surveys.Problem
+pub type Stretch = rivers.Stretch
 pub type Survey = surveys.Survey
 pub type Waters = water.Waters
 

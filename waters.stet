@@ -3,6 +3,7 @@ import ./drainage { Drainage }
 import ./grid { Grid }
 import ./ground { Ground }
 import ./regions { Basin, Lake }
+import ./rivers { Stretch, find_rivers }
 
 // Where the water lies and runs at one moment. It doesn't change as its terrain goes on aging.
 // A method that takes a cell's number requires it to be on the map.
@@ -46,3 +47,9 @@ pub fn Waters.lakes(self) -> List<Lake> { regions.find_lakes(@drainage.links, @d
 
 // Every drainage basin, from the one with the most cells. Each cell is in exactly one.
 pub fn Waters.basins(self) -> List<Basin> { regions.find_basins(@drainage.links) }
+
+// The river network, from the stretch that the most streams feed, so each stretch comes after the
+// one that it joins. A stream rises on dry ground where the flow reaches `min_flow`.
+pub fn Waters.rivers(self, min_flow: Int) -> List<Stretch> {
+  find_rivers(@drainage.links, @flows, @depths, min_flow)
+}
