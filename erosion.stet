@@ -3,6 +3,8 @@
 
 pub module
 
+import ./aging
+import ./drainage { Drainage }
 import ./grid as grids { Grid }
 import ./ground { Ground }
 import ./regions
@@ -21,10 +23,17 @@ pub type Survey = surveys.Survey
 pub type Waters = water.Waters
 
 // A map that water can wear down.
-pub type Terrain { grid: Grid, cells: List<Ground> }
+pub type Terrain { grid: Grid, cells: List<Ground>, pub readonly carried_off: Int = 0 }
 
 pub fn Terrain.new(survey: Survey) -> Terrain fails Problem {
   Terrain { grid: surveys.read_grid(survey), cells: surveys.read_ground(survey) }
+}
+
+// Lets it rain for some steps. The drainage is worked out afresh for each.
+pub fn Terrain.age(edit self, steps: Size) {
+  for _ in 0..steps {
+    @carried_off += aging.wear(edit @cells, Drainage.of(@grid, @cells))
+  }
 }
 
 // The height of each cell's ground, which may be under a lake.
