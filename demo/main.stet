@@ -1,0 +1,41 @@
+// Makes up some hills, ages them, and draws them before and after.
+import cli
+import erosion { Terrain }
+import io
+
+import ./hills
+import ./picture
+
+// Ages random hills, and writes before.bmp and after.bmp in the current folder.
+data Options {
+  size: Side = 512,   // how many cells there are on a side
+  steps: Size = 150,  // how long it rains
+  seed: u32 = 1,      // which hills to make
+}
+
+Options is cli.Cli
+
+type Side = Int where 1 <= it <= 1 << 15
+
+fn main() -> u8 {
+  Options { size, steps, seed } = cli.read<Options>("demo") catch e { return cli.report(e) }
+  var terrain = Terrain.new(hills.survey(size, seed))
+  show("before", terrain, size)
+  terrain.age(steps)
+  show("after", terrain, size)
+
+  Console.print("{terrain.carried_off} units of ground were carried off")
+  0
+}
+
+fn show(name: Literal, terrain: Terrain, width: Int) {
+  waters = terrain.waters()
+
+  // A stream rises where about 250 cells' rain has gathered.
+  rivers = waters.rivers(min_flow: 25_000)
+  io.save("{name}.bmp", picture.draw(width, terrain.heights(), waters.lakes(), rivers))
+  Console.print(
+    "{name}.bmp: {waters.lakes().size} lakes, {waters.basins().size} basins, "
+      + "{rivers.first()?.sources else 0} streams in the largest river"
+  )
+}
