@@ -6,7 +6,7 @@ pub module
 import ./aging
 import ./drainage { Drainage }
 import ./grid as grids { Grid }
-import ./ground { Ground }
+import ./ground as grounds { Ground }
 import ./regions
 import ./rivers
 import ./survey as surveys
@@ -14,6 +14,7 @@ import ./waters as water
 
 pub type Basin = regions.Basin
 pub type Edge = grids.Edge
+pub type Habits = grounds.Habits
 pub type Lake = regions.Lake
 pub type Layer = surveys.Layer
 pub type LayerName = surveys.LayerName
@@ -23,21 +24,42 @@ pub type Survey = surveys.Survey
 pub type Waters = water.Waters
 
 // A map that water can wear down.
-pub type Terrain { grid: Grid, cells: List<Ground>, pub readonly carried_off: Int = 0 }
+pub type Terrain { grid: Grid, cells: List<Ground>, starting_ground: Int, carried_off: Int = 0 }
+
+// Where the ground has gone since the terrain was made, in units of height on one cell.
+pub data Ledger {
+  removed: Int,      // The rock that has been cut away.
+  deposited: Int,    // The sediment that lies on the map now.
+  carried_off: Int,  // What has left through the outlets.
+}
 
 pub fn Terrain.new(survey: Survey) -> Terrain fails Problem {
-  Terrain { grid: surveys.read_grid(survey), cells: surveys.read_ground(survey) }
+  grid = surveys.read_grid(survey)
+  cells = surveys.read_ground(survey)
+  Terrain { grid, starting_ground: cells.sum(cell => cell.height), cells }
 }
 
 // Lets it rain for some steps. The drainage is worked out afresh for each.
-pub fn Terrain.age(edit self, steps: Size) {
+pub fn Terrain.age(edit self, steps: Size, habits: Habits = Habits {}) {
   for _ in 0..steps {
-    @carried_off += aging.wear(edit @cells, Drainage.of(@grid, @cells))
+    @carried_off += aging.wear(edit @cells, Drainage.of(@grid, @cells), habits)
   }
 }
 
 // The height of each cell's ground, which may be under a lake.
 pub fn Terrain.heights(self) -> List<Int> { @cells.map(cell => Int(cell.height)) }
+
+// How much of each cell's height is sediment.
+pub fn Terrain.sediment(self) -> List<Int> { @cells.map(cell => Int(cell.height) - cell.rock) }
+
+pub fn Terrain.ledger(self) -> Ledger {
+  rock = @cells.sum(cell => cell.rock)
+  Ledger {
+    removed: @starting_ground - rock,
+    deposited: @cells.sum(cell => cell.height) - rock,
+    carried_off: @carried_off,
+  }
+}
 
 // Works out the drainage of the ground as it is now.
 pub fn Terrain.waters(self) -> Waters { Waters.of(@grid, @cells) }

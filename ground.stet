@@ -6,10 +6,19 @@ const parts_per_unit = 1 << 24
 
 pub data Ground {
   height: i32,
+  rock: i32,      // The top of the bedrock. What lies above it is sediment.
   wear: u32 = 0,  // The parts that have been loosened, but don't yet make a whole unit.
   hardness: u16,
   rain: u16,
   is_fixed: Bool = false,
+}
+
+// How loose ground behaves.
+pub data Habits {
+  // How hard sediment is, on the same scale as rock. It's never harder than the rock under it.
+  sediment_hardness: u16 = 50,
+  // How readily running water drops its load. At 0, sediment settles only in lakes.
+  settling: u16 = 50,
 }
 
 // The water that leaves a cell.
@@ -20,15 +29,43 @@ pub data Current {
 }
 
 // Wears the ground down, at most to the water that it drains to, and returns how much came off.
-pub fn Ground.cut(edit self, current: Current) -> Int {
+pub fn Ground.cut(edit self, current: Current, habits: Habits) -> Int {
   drop = Int(@height) - current.toward
   if @is_fixed or drop <= 0 or current.flow == 0 { return 0 }
 
-  parts = @wear + drop * cutting_share(current, @hardness)
-  amount = parts / parts_per_unit
-  @wear = u32(parts % parts_per_unit)
+  var parts = drop * cutting_share(current, @hardness)
+  sediment = (Int(@height) - @rock) * parts_per_unit
+  if sediment > parts {
+    parts = max(parts, min(sediment, drop * cutting_share(current, habits.sediment_hardness)))
+  }
+
+  amount = (@wear + parts) / parts_per_unit
+  @wear = u32((@wear + parts) % parts_per_unit)
   @height = i32(@height - amount)
+  @rock = min(@rock, @height)
   amount
+}
+
+// Drops the part of a load that the current can't carry, and returns how much that was. The ground
+// isn't raised above `ceiling`.
+pub fn Ground.settle(edit self, load: Int, current: Current, ceiling: i32, habits: Habits) -> Int {
+  if @is_fixed or load == 0 or @height >= ceiling { return 0 }
+
+  // Still water carries nothing, so a lake is filled before anything gets past it.
+  drop = Int(@height) - current.toward
+  filling = min(load, max(-drop, 0))
+  excess = overload(load - filling, max(drop, 0), current, habits.settling)
+  amount = min(filling + excess, Int(ceiling) - @height)
+  @height = i32(@height + amount)
+  amount
+}
+
+// A current can carry `flow * drop / (run * settling)`. Whatever it drops makes its bed steeper, so
+// this is the amount after which it can just carry the rest.
+fn overload(load: Int, drop: Int, current: Current, settling: u16) -> Int {
+  drag = Int(current.run) * settling
+  surplus = i128(load) * drag - i128(current.flow) * drop
+  if surplus <= 0 { 0 } else { Int(surplus / (drag + current.flow)) }
 }
 
 // How many parts of each unit of drop are cut in one step. This is the stream power law, in which

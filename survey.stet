@@ -61,7 +61,7 @@ pub fn read_ground(survey: Survey) -> List<Ground> fails Problem {
   var cells = List<Ground>()
   for cell, number in survey.heights {
     height = i32.of(number) else fail :height_out_of_range(cell)
-    cells.push(Ground { height, hardness: hardness[cell], rain: rainfall[cell] })
+    cells.push(Ground { height, rock: height, hardness: hardness[cell], rain: rainfall[cell] })
   }
 
   for cell in survey.fixed {

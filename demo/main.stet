@@ -1,6 +1,6 @@
 // Makes up some hills, ages them, and draws them before and after.
 import cli
-import erosion { Terrain }
+import erosion { Ledger, Terrain }
 import io
 
 import ./hills
@@ -24,7 +24,8 @@ fn main() -> u8 {
   terrain.age(steps)
   show("after", terrain, size)
 
-  Console.print("{terrain.carried_off} units of ground were carried off")
+  Ledger { removed, deposited, carried_off } = terrain.ledger()
+  Console.print("{removed} removed = {deposited} deposited + {carried_off} carried off")
   0
 }
 

@@ -1,11 +1,11 @@
-import erosion { Survey, Terrain }
+import erosion { Habits, Ledger, Survey, Terrain }
 import ./maps { Sketch }
 
 type Steps = Int where 0 <= it <= 20
 
-fn aged(survey: Survey, steps: Size) -> Terrain {
+fn aged(survey: Survey, steps: Size, habits: Habits = Habits {}) -> Terrain {
   var terrain = Terrain.new(survey)
-  terrain.age(steps)
+  terrain.age(steps, habits)
   terrain
 }
 
@@ -14,24 +14,34 @@ fn slope(heights: [Int]) -> Survey {
   Survey { width: heights.size, heights: copy heights, open_edges: [:east] }
 }
 
-test "the ground that's left and the ground that was carried off add up" (
-  sketch: Sketch,
-  steps: Steps,
-) {
+test "the ledger balances, and agrees with the map" (sketch: Sketch, steps: Steps, habits: Habits) {
   survey = sketch.survey()
-  terrain = aged(survey, steps)
-  expect terrain.heights().sum() + terrain.carried_off == survey.heights.sum()
+  terrain = aged(survey, steps, habits)
+  Ledger { removed, deposited, carried_off } = terrain.ledger()
+  expect removed == deposited + carried_off
+  expect terrain.heights().sum() + carried_off == survey.heights.sum() and carried_off >= 0
+  expect terrain.sediment().sum() == deposited
+
+  // Bedrock only ever goes down.
+  for cell, height in terrain.heights() {
+    sediment = terrain.sediment()[cell]
+    expect sediment >= 0 and height - sediment <= survey.heights[cell]
+  }
 }
 
-test "fixed cells keep their height" (sketch: Sketch, steps: Steps) {
+test "fixed cells keep their height" (sketch: Sketch, steps: Steps, habits: Habits) {
   survey = sketch.survey()
-  heights = aged(survey, steps).heights()
+  heights = aged(survey, steps, habits).heights()
   expect survey.fixed.all(cell => heights[cell] == survey.heights[cell])
 }
 
-test "no spike or pit goes beyond the original heights" (sketch: Sketch, steps: Steps) {
+test "no spike or pit goes beyond the original heights" (
+  sketch: Sketch,
+  steps: Steps,
+  habits: Habits,
+) {
   survey = sketch.survey()
-  for height in aged(survey, steps).heights() {
+  for height in aged(survey, steps, habits).heights() {
     expect survey.heights.any(low => low <= height) and survey.heights.any(high => high >= height)
   }
 }
@@ -81,4 +91,27 @@ test "a lake drains as its spill point is cut, unless that's fixed" {
   survey = slope([100, 1000, 0])
   expect aged(survey, 500).waters().lakes().is_empty()
   expect aged(Survey { ..survey, fixed: [1] }, 500).heights() == [100, 1000, 0]
+}
+
+test "a lake traps sediment until it's full" {
+  survey = Survey { ..slope([10_100, 0, 100, 0]), fixed: [2] }
+  early = aged(survey, 1)
+  expect early.heights() == [10_001, 99, 100, 0]
+  expect early.ledger() == Ledger { removed: 99, deposited: 99, carried_off: 0 }
+
+  late = aged(survey, 2)
+  expect late.waters().lakes().is_empty() and late.ledger().carried_off > 0
+}
+
+test "a stream drops its load where it slows, unless settling is off" {
+  survey = slope([20_000, 10_000, 30, 20, 10, 0])
+  sediment = aged(survey, 1).sediment()
+  expect sediment[..2] == [0, 0] and sediment[2] > sediment[3] > sediment[4] > 0
+  expect aged(survey, 1, Habits { settling: 0 }).ledger().deposited == 0
+}
+
+test "sediment on hard rock washes away, and the rock stays" {
+  survey = Survey { ..slope([1000, 10, 0]), hardness: :per_cell([1, 65_535, 100]) }
+  expect aged(survey, 1).sediment()[1] > 100
+  expect aged(survey, 1000).heights() == [10, 10, 0]
 }
