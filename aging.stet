@@ -1,5 +1,6 @@
-// One step of aging: the water cuts its bed, and then carries what it cut downstream.
+// One step of aging: slopes creep, the water cuts its bed, and it carries what it cut downstream.
 import ./drainage { Drainage, Link }
+import ./grid { Grid }
 import ./ground { Current, Ground, Habits }
 
 // The water over one link.
@@ -10,19 +11,40 @@ data Water {
 }
 
 // Runs one step's rain over the map, and returns how much ground it carried off.
-pub fn wear(edit cells: [Ground], drainage: Drainage, habits: Habits) -> Int {
+pub fn wear(edit cells: [Ground], grid: Grid, habits: Habits) -> Int {
+  creep(edit cells, grid.width, habits)
+  drainage = Drainage.of(grid, cells)
   flows = drainage.flows(cells)
   var waters = cut_beds(edit cells, drainage.links, flows, habits)
   carry_loads(edit cells, edit waters, drainage.links, flows, habits)
 }
 
+// Without this, every stream would cut a slot that's one cell wide.
+fn creep(edit cells: [Ground], width: Int, habits: Habits) {
+  shares = cells.map(ground => ground.creeping_share(habits))
+  for cell in 0..cells.size {
+    if cell % width > 0 { creep_between(edit cells, shares, cell - 1, cell) }
+    if cell >= width { creep_between(edit cells, shares, cell - width, cell) }
+  }
+}
+
+fn creep_between(edit cells: [Ground], shares: [u32], first: Int, second: Int) {
+  (upper, lower) = if cells[first].height > cells[second].height {
+    (first, second)
+  } else {
+    (second, first)
+  }
+
+  cells.edit_two(upper, lower, (edit high, edit low) => high.creep_onto(edit low, shares[upper]))
+}
+
 // Going upstream lets a cell be cut toward where the next one is now, and lets a lake fall as its
-// spill point is cut. An outlet has nothing below it, so it isn't cut.
+// spill point is cut. An outlet has nothing below it, so it only loses its sediment.
 fn cut_beds(edit cells: [Ground], links: [Link], flows: [Int], habits: Habits) -> List<Water> {
   var waters = List<Water>()
   for at, link in links {
     edit ground = cells[link.cell]
-    toward = link.next.map(next => waters[next].surface) else ground.height
+    toward = link.next.map(next => waters[next].surface) else ground.rock
     load = ground.cut(Current { flow: flows[at], run: link.run, toward }, habits)
     surface = max(ground.height, toward)
     waters.push(Water { load, surface, ceiling: surface })

@@ -4,7 +4,6 @@
 pub module
 
 import ./aging
-import ./drainage { Drainage }
 import ./grid as grids { Grid }
 import ./ground as grounds { Ground }
 import ./regions
@@ -41,9 +40,7 @@ pub fn Terrain.new(survey: Survey) -> Terrain fails Problem {
 
 // Lets it rain for some steps. The drainage is worked out afresh for each.
 pub fn Terrain.age(edit self, steps: Size, habits: Habits = Habits {}) {
-  for _ in 0..steps {
-    @carried_off += aging.wear(edit @cells, Drainage.of(@grid, @cells), habits)
-  }
+  for _ in 0..steps { @carried_off += aging.wear(edit @cells, @grid, habits) }
 }
 
 // The height of each cell's ground, which may be under a lake.

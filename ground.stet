@@ -19,6 +19,8 @@ pub data Habits {
   sediment_hardness: u16 = 50,
   // How readily running water drops its load. At 0, sediment settles only in lakes.
   settling: u16 = 50,
+  // How fast rain makes slopes slump, which widens and rounds valleys. At 0, they stay sharp.
+  creep: u16 = 30,
 }
 
 // The water that leaves a cell.
@@ -39,6 +41,28 @@ pub fn Ground.cut(edit self, current: Current, habits: Habits) -> Int {
     parts = max(parts, min(sediment, drop * cutting_share(current, habits.sediment_hardness)))
   }
 
+  @loosen(parts)
+}
+
+// How many parts of each unit of drop creep to a lower neighbor in one step. Like cutting, it goes
+// with the rain and the hardness, but only the cell's own rain counts.
+pub fn Ground.creeping_share(self, habits: Habits) -> u32 {
+  if @rain == 0 { return 0 }
+  share = cutting_share(Current { flow: @rain, run: 10, toward: 0 }, @hardness) * habits.creep / 10
+
+  // With any more, a cell could end up below the one that it slumps onto.
+  u32(min(share, parts_per_unit / 4))
+}
+
+// Moves some ground onto a lower neighbor, where it lies as sediment.
+pub fn Ground.creep_onto(edit self, edit lower: Ground, share: u32) {
+  drop = Int(@height) - lower.height
+  if drop < 2 or @is_fixed or lower.is_fixed { return }
+  lower.height = i32(lower.height + @loosen(drop * share))
+}
+
+// Adds to the wear, and takes off the whole units that it comes to.
+fn Ground.loosen(edit self, parts: Int) -> Int {
   amount = (@wear + parts) / parts_per_unit
   @wear = u32((@wear + parts) % parts_per_unit)
   @height = i32(@height - amount)

@@ -1,9 +1,12 @@
-import erosion { Habits, Ledger, Survey, Terrain }
+import erosion { Edge, Habits, Ledger, Survey, Terrain }
 import ./maps { Sketch }
 
 type Steps = Int where 0 <= it <= 20
 
-fn aged(survey: Survey, steps: Size, habits: Habits = Habits {}) -> Terrain {
+// Creep is left out unless a test asks for it, so that the water's work can be checked by hand.
+const no_creep = Habits { creep: 0 }
+
+fn aged(survey: Survey, steps: Size, habits: Habits = no_creep) -> Terrain {
   var terrain = Terrain.new(survey)
   terrain.age(steps, habits)
   terrain
@@ -47,14 +50,14 @@ test "no spike or pit goes beyond the original heights" (
 }
 
 test "aging in two calls is the same as in one" (sketch: Sketch, first: Steps, second: Steps) {
-  var terrain = aged(sketch.survey(), first)
+  var terrain = aged(sketch.survey(), first, Habits {})
   terrain.age(second)
-  expect terrain.heights() == aged(sketch.survey(), first + second).heights()
+  expect terrain.heights() == aged(sketch.survey(), first + second, Habits {}).heights()
 }
 
 test "without rain nothing changes" (sketch: Sketch) {
   survey = Survey { ..sketch.survey(), rainfall: :everywhere(0) }
-  expect aged(survey, 3).heights() == survey.heights
+  expect aged(survey, 3, Habits {}).heights() == survey.heights
 }
 
 // The share that's cut is root(rain) / (root(rain) + 10 * hardness), rounded down.
@@ -107,11 +110,24 @@ test "a stream drops its load where it slows, unless settling is off" {
   survey = slope([20_000, 10_000, 30, 20, 10, 0])
   sediment = aged(survey, 1).sediment()
   expect sediment[..2] == [0, 0] and sediment[2] > sediment[3] > sediment[4] > 0
-  expect aged(survey, 1, Habits { settling: 0 }).ledger().deposited == 0
+  expect aged(survey, 1, Habits { ..no_creep, settling: 0 }).ledger().deposited == 0
 }
 
 test "sediment on hard rock washes away, and the rock stays" {
   survey = Survey { ..slope([1000, 10, 0]), hardness: :per_cell([1, 65_535, 100]) }
   expect aged(survey, 1).sediment()[1] > 100
   expect aged(survey, 1000).heights() == [10, 10, 0]
+}
+
+// The fixed rim keeps the water still, so only creep moves anything.
+test "a bank creeps down under rain, but not from or onto a fixed cell" {
+  (width, edge) = each((3, Edge.east), (1, Edge.south))
+  survey = Survey { width, heights: [10_000, 0, 20_000], open_edges: [edge], fixed: [2] }
+  expect aged(survey, 1, Habits {}).heights() == [9703, 297, 20_000]
+  expect aged(survey, 1, Habits { creep: 65_535 }).heights() == [7500, 2500, 20_000]
+  expect aged(Survey { ..survey, fixed: [1, 2] }, 1, Habits {}).heights() == survey.heights
+}
+
+test "what creeps onto an outlet is washed off again" {
+  expect aged(slope([1000, 0]), 5000, Habits {}).heights() == [0, 0]
 }
