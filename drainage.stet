@@ -95,16 +95,20 @@ fn Flood.spread(edit self, grid: Grid, first: Size) {
 // Links the rest of the hollow that the link at `first` is in. Doing that at once gives a lake one
 // spill point, even if its rim is equally low in several places.
 fn Flood.fill_hollow(edit self, grid: Grid, first: Size) {
-  var at = first
-  while at < @links.size {
+  // Going on from the deepest cell makes currents follow the lake's bed. The shortest way across
+  // would lay its sediment in straight lines.
+  var waiting = Heap<(i32, u32)>(), at = first
+  loop {
     Link { cell, level, .. } = @links[at]
     grid.each_neighbor(cell, (neighbor, run) => {
       spot = @spots[neighbor]
       if spot.position == unlinked and spot.level < level {
+        waiting.push((spot.level, u32(@links.size)), (a, b) => a < b)
         @add(Link { cell: u32(neighbor), level, next: u32(at), run })
       }
     })
 
-    at += 1
+    (_, deepest) = waiting.pop((a, b) => a < b) else return
+    at = deepest
   }
 }

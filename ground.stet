@@ -75,11 +75,16 @@ fn Ground.loosen(edit self, parts: Int) -> Int {
 pub fn Ground.settle(edit self, load: Int, current: Current, ceiling: i32, habits: Habits) -> Int {
   if @is_fixed or load == 0 or @height >= ceiling { return 0 }
 
-  // Still water carries nothing, so a lake is filled before anything gets past it.
+  // A lake's bed rises only halfway to the surface in a step. That spreads a delta out under water,
+  // where filling each cell in turn would build a thin causeway.
   drop = Int(@height) - current.toward
-  filling = min(load, max(-drop, 0))
-  excess = overload(load - filling, max(drop, 0), current, habits.settling)
-  amount = min(filling + excess, Int(ceiling) - @height)
+  wanted = if drop < 0 {
+    min(load, (1 - drop) / 2)
+  } else {
+    overload(load, drop, current, habits.settling)
+  }
+
+  amount = min(wanted, Int(ceiling) - @height)
   @height = i32(@height + amount)
   amount
 }

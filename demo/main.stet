@@ -9,7 +9,7 @@ import ./picture
 // Ages random hills, and writes before.bmp and after.bmp in the current folder.
 data Options {
   size: Side = 512,   // how many cells there are on a side
-  steps: Size = 150,  // how long it rains
+  steps: Size = 100,  // how long it rains
   seed: u32 = 1,      // which hills to make
 }
 

@@ -96,13 +96,13 @@ test "a lake drains as its spill point is cut, unless that's fixed" {
   expect aged(Survey { ..survey, fixed: [1] }, 500).heights() == [100, 1000, 0]
 }
 
-test "a lake traps sediment until it's full" {
-  survey = Survey { ..slope([10_100, 0, 100, 0]), fixed: [2] }
+test "a lake spreads sediment along its bed, until it's full" {
+  survey = Survey { ..slope([10_100, 0, 0, 0, 100, 0]), fixed: [4] }
   early = aged(survey, 1)
-  expect early.heights() == [10_001, 99, 100, 0]
+  expect early.heights() == [10_001, 50, 49, 0, 100, 0]
   expect early.ledger() == Ledger { removed: 99, deposited: 99, carried_off: 0 }
 
-  late = aged(survey, 2)
+  late = aged(survey, 10)
   expect late.waters().lakes().is_empty() and late.ledger().carried_off > 0
 }
 

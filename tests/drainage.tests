@@ -80,3 +80,9 @@ test "water runs along an open edge while that leads downhill" {
   waters = Terrain.new(Survey { width: 3, heights: [3, 2, 1] }).waters()
   expect waters.route(0) == [0, 1, 2]
 }
+
+test "a current follows the deepest part of a lake" {
+  heights = [[9, 1, 1, 1, 9], [5, 4, 4, 4, 6], [9, 4, 4, 4, 9]].flat_map(row => copy row[..])
+  waters = Terrain.new(Survey { width: 5, heights, open_edges: [:west] }).waters()
+  expect waters.route(8) == [8, 2, 6, 5]  // The straight way is by 7.
+}
