@@ -1,5 +1,5 @@
 // One step of aging: slopes creep, the water cuts its bed, and it carries what it cut downstream.
-import ./drainage { Drainage, Link }
+import ./drainage { Drainage, Link, lookahead }
 import ./grid { Grid }
 import ./ground { Current, Ground, Habits }
 
@@ -43,6 +43,7 @@ fn creep_between(edit cells: [Ground], shares: [u32], first: Int, second: Int) {
 fn cut_beds(edit cells: [Ground], links: [Link], flows: [Int], habits: Habits) -> List<Water> {
   var waters = List<Water>()
   for at, link in links {
+    if links.get(at + lookahead) is some(soon) { cells.prefetch(soon.cell) }
     edit ground = cells[link.cell]
     toward = link.next.map(next => waters[next].surface) else ground.rock
     load = ground.cut(Current { flow: flows[at], run: link.run, toward }, habits)
@@ -63,6 +64,7 @@ fn carry_loads(
 ) -> Int {
   var carried_off = 0
   for at, link in reverse links {
+    if links.get(at - lookahead) is some(soon) { cells.prefetch(soon.cell) }
     Water { load, surface, ceiling } = waters[at]
     if link.next is some(next) {
       edit ground = cells[link.cell]

@@ -6,6 +6,10 @@
 import ./grid { Grid, Run }
 import ./ground { Ground }
 
+// Cells in order of height are scattered over the map, so a pass in that order fetches each cell
+// from memory this many turns early.
+pub const lookahead = 12
+
 // One cell's part in the drainage.
 pub data Link {
   cell: u32,
@@ -25,14 +29,16 @@ pub fn Drainage.of(grid: Grid, cells: [Ground]) -> Drainage {
 
   var flood = Flood {
     links: [],
+    shore: Deque(),
     spots: cells.map(cell => Spot { level: cell.height, position: unlinked }),
   }
 
-  for contour in rising.chunks_by(((height, _)) => height) {
+  for at, (height, cell) in rising {
+    if rising.get(at + lookahead) is some((_, soon)) { flood.prefetch_around(grid, soon) }
+    flood.link_downhill(grid, cell)
+
     // Every way off a flat is found before any is followed, so that water takes the nearest.
-    first = flood.links.size
-    for (_, cell) in contour { flood.link_downhill(grid, cell) }
-    flood.spread(grid, first)
+    if at + 1 == rising.size or rising[at + 1].0 != height { flood.spread(grid) }
   }
 
   Drainage { links: take flood.links, positions: flood.spots.map(spot => spot.position) }
@@ -53,7 +59,15 @@ const unlinked: u32 = 0xffff_ffff
 // A cell's level is the height of its ground until it's linked.
 data Spot { level: i32, position: u32 }
 
-type Flood { links: List<Link>, spots: List<Spot> }
+type Flood {
+  links: List<Link>,
+  spots: List<Spot>,
+  shore: Deque<u32>,  // The positions of links that may have a flat or a hollow beside them.
+}
+
+fn Flood.prefetch_around(self, grid: Grid, cell: Int) {
+  for row in -1..=1 { @spots.prefetch(cell + row * grid.width) }
+}
 
 fn Flood.add(edit self, link: Link) {
   @spots[link.cell] = Spot { level: link.level, position: u32(@links.size) }
@@ -64,31 +78,34 @@ fn Flood.add(edit self, link: Link) {
 // or in a hollow, and is left for `spread` to reach.
 fn Flood.link_downhill(edit self, grid: Grid, cell: u32) {
   var link = Link { cell, level: @spots[cell].level, next: none, run: 10 }, steepest_drop = 0
+  var is_shore = false
   grid.each_neighbor(cell, (neighbor, run) => {
     spot = @spots[neighbor]
     drop = Int(link.level) - spot.level
     if spot.position != unlinked and drop * link.run > steepest_drop * run {
       (link.next, link.run, steepest_drop) = (spot.position, run, drop)
     }
+
+    is_shore |= (spot.position == unlinked) & (drop >= 0)
   })
 
-  if link.next is not none or grid.is_open(cell) { @add(link) }
+  if link.next is none and not grid.is_open(cell) { return }
+  if is_shore { @shore.push_back(u32(@links.size)) }
+  @add(link)
 }
 
-// Links the flats and hollows that can be reached from the links at `first` and after.
-fn Flood.spread(edit self, grid: Grid, first: Size) {
-  var at = first
-  while at < @links.size {
+// Links the flats and hollows that can be reached from the shore, nearest first.
+fn Flood.spread(edit self, grid: Grid) {
+  while @shore.pop_front() is some(at) {
     Link { cell, level, .. } = @links[at]
     grid.each_neighbor(cell, (neighbor, run) => {
       spot = @spots[neighbor]
       if spot.position == unlinked and spot.level <= level {
-        @add(Link { cell: u32(neighbor), level, next: u32(at), run })
+        @shore.push_back(u32(@links.size))
+        @add(Link { cell: u32(neighbor), level, next: at, run })
         if spot.level < level { @fill_hollow(grid, @links.size - 1) }
       }
     })
-
-    at += 1
   }
 }
 
@@ -102,6 +119,7 @@ fn Flood.fill_hollow(edit self, grid: Grid, first: Size) {
     Link { cell, level, .. } = @links[at]
     grid.each_neighbor(cell, (neighbor, run) => {
       spot = @spots[neighbor]
+      if spot.position == unlinked and spot.level == level { @shore.push_back(u32(at)) }
       if spot.position == unlinked and spot.level < level {
         waiting.push((spot.level, u32(@links.size)), (a, b) => a < b)
         @add(Link { cell: u32(neighbor), level, next: u32(at), run })
