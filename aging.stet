@@ -1,7 +1,7 @@
 // One step of aging: slopes creep, the water cuts its bed, and it carries what it cut downstream.
 import ./drainage { Drainage, Link, lookahead }
 import ./grid { Grid }
-import ./ground { Current, Ground, Habits }
+import ./ground { Current, Ground, Habits, keeps_fixed, total_height }
 
 // The water over one link.
 data Water {
@@ -10,8 +10,13 @@ data Water {
   ceiling: i32,  // The highest surface that drains into it. Sediment can't pile up above that.
 }
 
+spec fn total_load(waters: [Water]) -> Int { waters.sum(water => water.load) }
+
 // Runs one step's rain over the map, and returns how much ground it carried off.
 pub fn wear(edit cells: [Ground], grid: Grid, habits: Habits) -> Int {
+  claim total_height(cells) + result == total_height(old cells)
+  claim keeps_fixed(old cells, cells)
+
   creep(edit cells, grid.width, habits)
   drainage = Drainage.of(grid, cells)
   flows = drainage.flows(cells)
@@ -21,6 +26,9 @@ pub fn wear(edit cells: [Ground], grid: Grid, habits: Habits) -> Int {
 
 // Without this, every stream would cut a slot that's one cell wide.
 fn creep(edit cells: [Ground], width: Int, habits: Habits) {
+  claim total_height(cells) == total_height(old cells)
+  claim keeps_fixed(old cells, cells)
+
   shares = cells.map(ground => ground.creeping_share(habits))
   for cell in 0..cells.size {
     if cell % width > 0 { creep_between(edit cells, shares, cell - 1, cell) }
@@ -29,6 +37,9 @@ fn creep(edit cells: [Ground], width: Int, habits: Habits) {
 }
 
 fn creep_between(edit cells: [Ground], shares: [u32], first: Int, second: Int) {
+  claim total_height(cells) == total_height(old cells)
+  claim keeps_fixed(old cells, cells)
+
   (upper, lower) = if cells[first].height > cells[second].height {
     (first, second)
   } else {
@@ -41,6 +52,9 @@ fn creep_between(edit cells: [Ground], shares: [u32], first: Int, second: Int) {
 // Going upstream lets a cell be cut toward where the next one is now, and lets a lake fall as its
 // spill point is cut. An outlet has nothing below it, so it only loses its sediment.
 fn cut_beds(edit cells: [Ground], links: [Link], flows: [Int], habits: Habits) -> List<Water> {
+  claim total_height(cells) + total_load(result) == total_height(old cells)
+  claim keeps_fixed(old cells, cells) and result.size == links.size
+
   var waters = List<Water>()
   for at, link in links {
     if links.get(at + lookahead) is some(soon) { cells.prefetch(soon.cell) }
@@ -62,8 +76,20 @@ fn carry_loads(
   flows: [Int],
   habits: Habits,
 ) -> Int {
+  proved require waters.size == links.size
+  proved require every at, link in links {
+    if link.next is some(next) { next < at }
+  }
+
+  claim total_height(cells) + result == total_height(old cells) + total_load(old waters)
+  claim keeps_fixed(old cells, cells)
+
   var carried_off = 0
   for at, link in reverse links {
+    invariant total_height(cells) + total_load(waters) + carried_off
+      == total_height(old cells) + total_load(old waters)
+    invariant every done in at..waters.size { waters[done].load == 0 }
+
     if links.get(at - lookahead) is some(soon) { cells.prefetch(soon.cell) }
     Water { load, surface, ceiling } = waters[at]
     if link.next is some(next) {

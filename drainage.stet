@@ -20,6 +20,9 @@ pub data Link {
 
 // Each link comes after the one that it drains to, so a pass in order goes upstream.
 pub type Drainage { pub readonly links: List<Link>, pub readonly positions: List<u32> }
+  claim every at, link in @links {
+    if link.next is some(next) { next < at }
+  }
 
 pub fn Drainage.of(grid: Grid, cells: [Ground]) -> Drainage {
   require cells.size == grid.size()
@@ -64,13 +67,20 @@ type Flood {
   spots: List<Spot>,
   shore: Deque<u32>,  // The positions of links that may have a flat or a hollow beside them.
 }
+  claim every at, link in @links {
+    if link.next is some(next) { next < at }
+  }
+  claim every spot in @spots { spot.position == unlinked or spot.position < @links.size }
 
 fn Flood.prefetch_around(self, grid: Grid, cell: Int) {
   for row in -1..=1 { @spots.prefetch(cell + row * grid.width) }
 }
 
-fn Flood.add(edit self, link: Link) {
+fn Flood.add(edit self, link: Link, is_shore: Bool) {
+  proved require if link.next is some(next) { next < @links.size }
+
   @spots[link.cell] = Spot { level: link.level, position: u32(@links.size) }
+  if is_shore { @shore.push_back(u32(@links.size)) }
   @links.push(link)
 }
 
@@ -79,52 +89,48 @@ fn Flood.add(edit self, link: Link) {
 fn Flood.link_downhill(edit self, grid: Grid, cell: u32) {
   var link = Link { cell, level: @spots[cell].level, next: none, run: 10 }, steepest_drop = 0
   var is_shore = false
-  grid.each_neighbor(cell, (neighbor, run) => {
-    spot = @spots[neighbor]
+  for neighbor in grid.around(cell) {
+    spot = @spots[neighbor.cell]
     drop = Int(link.level) - spot.level
-    if spot.position != unlinked and drop * link.run > steepest_drop * run {
-      (link.next, link.run, steepest_drop) = (spot.position, run, drop)
+    if spot.position != unlinked and drop * link.run > steepest_drop * neighbor.run {
+      (link.next, link.run, steepest_drop) = (spot.position, neighbor.run, drop)
     }
 
     is_shore |= (spot.position == unlinked) & (drop >= 0)
-  })
+  }
 
-  if link.next is none and not grid.is_open(cell) { return }
-  if is_shore { @shore.push_back(u32(@links.size)) }
-  @add(link)
+  if link.next is not none or grid.is_open(cell) { @add(link, is_shore) }
 }
 
 // Links the flats and hollows that can be reached from the shore, nearest first.
 fn Flood.spread(edit self, grid: Grid) {
   while @shore.pop_front() is some(at) {
     Link { cell, level, .. } = @links[at]
-    grid.each_neighbor(cell, (neighbor, run) => {
-      spot = @spots[neighbor]
+    for neighbor in grid.around(cell) {
+      spot = @spots[neighbor.cell]
       if spot.position == unlinked and spot.level <= level {
-        @shore.push_back(u32(@links.size))
-        @add(Link { cell: u32(neighbor), level, next: at, run })
-        if spot.level < level { @fill_hollow(grid, @links.size - 1) }
+        @add(Link { cell: u32(neighbor.cell), level, next: at, run: neighbor.run }, is_shore: true)
+        if spot.level < level { @fill_hollow(grid, u32(@links.size - 1)) }
       }
-    })
+    }
   }
 }
 
 // Links the rest of the hollow that the link at `first` is in. Doing that at once gives a lake one
 // spill point, even if its rim is equally low in several places.
-fn Flood.fill_hollow(edit self, grid: Grid, first: Size) {
+fn Flood.fill_hollow(edit self, grid: Grid, first: u32) {
   // Going on from the deepest cell makes currents follow the lake's bed. The shortest way across
   // would lay its sediment in straight lines.
   var waiting = Heap<(i32, u32)>(), at = first
   loop {
     Link { cell, level, .. } = @links[at]
-    grid.each_neighbor(cell, (neighbor, run) => {
-      spot = @spots[neighbor]
-      if spot.position == unlinked and spot.level == level { @shore.push_back(u32(at)) }
+    for neighbor in grid.around(cell) {
+      spot = @spots[neighbor.cell]
       if spot.position == unlinked and spot.level < level {
         waiting.push((spot.level, u32(@links.size)), (a, b) => a < b)
-        @add(Link { cell: u32(neighbor), level, next: u32(at), run })
+        @add(Link { cell: u32(neighbor.cell), level, next: at, run: neighbor.run }, is_shore: true)
       }
-    })
+    }
 
     (_, deepest) = waiting.pop((a, b) => a < b) else return
     at = deepest

@@ -5,7 +5,7 @@ pub module
 
 import ./aging
 import ./grid as grids { Grid }
-import ./ground as grounds { Ground }
+import ./ground as grounds { Ground, keeps_fixed, total_height }
 import ./regions
 import ./rivers
 import ./survey as surveys
@@ -24,6 +24,10 @@ pub type Waters = water.Waters
 
 // A map that water can wear down.
 pub type Terrain { grid: Grid, cells: List<Ground>, starting_ground: Int, carried_off: Int = 0 }
+  // No ground appears or vanishes.
+  claim total_height(@cells) + @carried_off == @starting_ground
+  // Fixed cells never change height.
+  claim every method { keeps_fixed(old @cells, @cells) }
 
 // Where the ground has gone since the terrain was made, in units of height on one cell.
 pub data Ledger {
@@ -33,6 +37,16 @@ pub data Ledger {
 }
 
 pub fn Terrain.new(survey: Survey) -> Terrain fails Problem {
+  claim if succeeds {
+    result.heights() == survey.heights and result.carried_off == 0
+  }
+
+  claim if succeeds {
+    every cell in survey.fixed {
+      0 <= cell < result.cells.size and result.cells[cell].is_fixed
+    }
+  }
+
   grid = surveys.read_grid(survey)
   cells = surveys.read_ground(survey)
   Terrain { grid, starting_ground: cells.sum(cell => cell.height), cells }
@@ -50,6 +64,9 @@ pub fn Terrain.heights(self) -> List<Int> { @cells.map(cell => Int(cell.height))
 pub fn Terrain.sediment(self) -> List<Int> { @cells.map(cell => Int(cell.height) - cell.rock) }
 
 pub fn Terrain.ledger(self) -> Ledger {
+  claim result.removed == result.deposited + result.carried_off
+  claim result.deposited == @sediment().sum()
+
   rock = @cells.sum(cell => cell.rock)
   Ledger {
     removed: @starting_ground - rock,

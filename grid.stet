@@ -25,24 +25,21 @@ pub fn Grid.is_open(self, cell: Int) -> Bool {
 // The distance between two cells' centers, in tenths of a cell.
 pub type Run = u8 where 10 <= it <= 14
 
-// Where two steps are equally good, water takes the one that's listed first.
-const steps: [(Int, Int); 8] = [
-  (0, -1),
-  (1, 0),
-  (0, 1),
-  (-1, 0),
-  (1, -1),
-  (1, 1),
-  (-1, 1),
-  (-1, -1),
-]
+pub data Neighbor { cell: Int, run: Run }
 
-// Visits each of the cells around this one, of which there are eight unless it's on an edge.
-pub inline fn Grid.each_neighbor(self, cell: Int, visit: fn(Int, Run)) {
+// The eight cells around this one, with the cell itself in place of any that's off the map. Where
+// two are equally good, water takes the first.
+pub inline fn Grid.around(self, cell: Int) -> [Neighbor; 8] {
   (x, y) = (cell % @width, cell / @width)
-  for (dx, dy) in steps {
-    if 0 <= x + dx < @width and 0 <= y + dy < @rows {
-      visit(cell + dy * @width + dx, if dx == 0 or dy == 0 { 10 } else { 14 })
-    }
-  }
+  (north, east, south, west) = (y > 0, x < @width - 1, y < @rows - 1, x > 0)
+  [
+    Neighbor { cell: if north { cell - @width } else { cell }, run: 10 },
+    Neighbor { cell: if east { cell + 1 } else { cell }, run: 10 },
+    Neighbor { cell: if south { cell + @width } else { cell }, run: 10 },
+    Neighbor { cell: if west { cell - 1 } else { cell }, run: 10 },
+    Neighbor { cell: if north and east { cell - @width + 1 } else { cell }, run: 14 },
+    Neighbor { cell: if south and east { cell + @width + 1 } else { cell }, run: 14 },
+    Neighbor { cell: if south and west { cell + @width - 1 } else { cell }, run: 14 },
+    Neighbor { cell: if north and west { cell - @width - 1 } else { cell }, run: 14 },
+  ]
 }

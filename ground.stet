@@ -13,6 +13,16 @@ pub data Ground {
   is_fixed: Bool = false,
 }
 
+pub spec fn total_height(cells: [Ground]) -> Int { cells.sum(cell => Int(cell.height)) }
+
+// The same cells are fixed in both, and those have the same heights.
+pub spec fn keeps_fixed(before: [Ground], after: [Ground]) -> Bool {
+  after.size == before.size and every at in 0..before.size {
+    after[at].is_fixed == before[at].is_fixed
+      and if before[at].is_fixed { after[at].height == before[at].height }
+  }
+}
+
 // How loose ground behaves.
 pub data Habits {
   // How hard sediment is, on the same scale as rock. It's never harder than the rock under it.

@@ -54,6 +54,14 @@ pub fn read_grid(survey: Survey) -> Grid fails Problem {
 }
 
 pub fn read_ground(survey: Survey) -> List<Ground> fails Problem {
+  claim if succeeds {
+    result.size == survey.heights.size
+      and (every cell, ground in result {
+        ground.height == survey.heights[cell] and ground.rock == ground.height
+      })
+      and every cell in survey.fixed { 0 <= cell < result.size and result[cell].is_fixed }
+  }
+
   size = survey.heights.size
   hardness = read_layer(survey.hardness, :hardness, size)
   rainfall = read_layer(survey.rainfall, :rainfall, size)

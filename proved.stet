@@ -1,0 +1,18 @@
+// Laws about several calls, as a user makes them. This file is only here for its proofs.
+import ./erosion { Habits, Survey, Terrain }
+
+// However a terrain is aged, its ledger says just how much ground its heights have lost, and the
+// cells that its survey fixed are as high as they were.
+pub fn age_many_times(survey: Survey, calls: [(Size, Habits)]) -> Terrain {
+  claim if succeeds {
+    result.heights().sum() + result.ledger().carried_off == survey.heights.sum()
+  }
+
+  claim if succeeds {
+    every cell in survey.fixed { result.heights()[cell] == survey.heights[cell] }
+  }
+
+  var terrain = Terrain.new(survey)
+  for (steps, habits) in calls { terrain.age(steps, habits) }
+  terrain
+}
