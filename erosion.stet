@@ -28,6 +28,7 @@ pub type Terrain { grid: Grid, cells: List<Ground>, starting_ground: Int, carrie
   claim total_height(@cells) + @carried_off == @starting_ground
   // Fixed cells never change height.
   claim every method { keeps_fixed(old @cells, @cells) }
+  claim every method { identical(@grid, old @grid) }
 
 // Where the ground has gone since the terrain was made, in units of height on one cell.
 pub data Ledger {
@@ -37,6 +38,12 @@ pub data Ledger {
 }
 
 pub fn Terrain.new(survey: Survey) -> Terrain fails Problem {
+  claim if succeeds {
+    result.grid.width == survey.width
+      and result.grid.open_edges == survey.open_edges
+      and result.grid.size() == survey.heights.size
+  }
+
   claim if succeeds {
     result.heights() == survey.heights and result.carried_off == 0
   }
@@ -76,4 +83,8 @@ pub fn Terrain.ledger(self) -> Ledger {
 }
 
 // Works out the drainage of the ground as it is now.
-pub fn Terrain.waters(self) -> Waters { Waters.of(@grid, @cells) }
+pub fn Terrain.waters(self) -> Waters {
+  claim identical(result.grid(), @grid)
+
+  Waters.of(@grid, @cells)
+}

@@ -13,6 +13,14 @@ pub fn Grid.size(self) -> Extent { @width * @rows }
 
 // Whether water may leave the map from this cell.
 pub fn Grid.is_open(self, cell: Int) -> Bool {
+  claim if 0 <= cell < @size() {
+    result
+      == ((@open_edges.has(:north) and cell < @width)
+        or (@open_edges.has(:south) and cell >= @size() - @width)
+        or (@open_edges.has(:west) and cell % @width == 0)
+        or (@open_edges.has(:east) and (cell + 1) % @width == 0))
+  }
+
   (x, y) = (cell % @width, cell / @width)
   @open_edges.any(edge => match edge {
     :north => y == 0
@@ -25,11 +33,32 @@ pub fn Grid.is_open(self, cell: Int) -> Bool {
 // The distance between two cells' centers, in tenths of a cell.
 pub type Run = u8 where 10 <= it <= 14
 
+// Whether two different cells of the map share a side or a corner.
+pub spec fn Grid.touches(self, a: Int, b: Int) -> Bool {
+  opaque
+  0 <= a < @size()
+    and 0 <= b < @size()
+    and a != b
+    and -1 <= a % @width - b % @width <= 1
+    and -1 <= a / @width - b / @width <= 1
+}
+
 pub data Neighbor { cell: Int, run: Run }
 
 // The eight cells around this one, with the cell itself in place of any that's off the map. Where
 // two are equally good, water takes the first.
 pub inline fn Grid.around(self, cell: Int) -> [Neighbor; 8] {
+  proved require 0 <= cell < @size()
+  claim every neighbor in result {
+    0 <= neighbor.cell < @size() and (neighbor.cell == cell or @touches(cell, neighbor.cell))
+  }
+
+  claim every other in 0..@size() {
+    if @touches(cell, other) {
+      any neighbor in result { neighbor.cell == other }
+    }
+  }
+
   (x, y) = (cell % @width, cell / @width)
   (north, east, south, west) = (y > 0, x < @width - 1, y < @rows - 1, x > 0)
   [
@@ -42,4 +71,8 @@ pub inline fn Grid.around(self, cell: Int) -> [Neighbor; 8] {
     Neighbor { cell: if south and west { cell + @width - 1 } else { cell }, run: 14 },
     Neighbor { cell: if north and west { cell - @width - 1 } else { cell }, run: 14 },
   ]
+}
+
+pub proof fn has_an_open_corner(grid: Grid) {
+  claim grid.is_open(0) or grid.is_open(grid.size() - 1)
 }

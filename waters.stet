@@ -14,10 +14,14 @@ pub type Waters {
 }
 
 internal fn Waters.of(grid: Grid, cells: [Ground]) -> Waters {
+  claim identical(result.grid(), grid)
+
   drainage = Drainage.of(grid, cells)
   depths = drainage.links.map(link => u32(Int(link.level) - cells[link.cell].height))
   Waters { flows: drainage.flows(cells), depths, drainage }
 }
+
+internal spec fn Waters.grid(self) -> Grid { @drainage.grid }
 
 // The neighbor that a cell's water runs to, or none if the water leaves the map there.
 pub fn Waters.downstream(self, cell: Int) -> Int? {
@@ -27,8 +31,34 @@ pub fn Waters.downstream(self, cell: Int) -> Int? {
 
 // The cells that water passes through, from this one to its outlet.
 pub fn Waters.route(self, cell: Int) -> List<Int> {
+  require 0 <= cell < @drainage.positions.size
+
+  // Water gets from any cell to an open edge, from neighbor to neighbor, and never uphill.
+  claim terminates
+  claim never panics
+  claim result.size > 0 and result[0] == cell and @grid().is_open(result[result.size - 1])
+  claim every step in 1..result.size {
+    @downstream(result[step - 1]) == result[step]
+      and @grid().touches(result[step - 1], result[step])
+      and @level(result[step]) <= @level(result[step - 1])
+  }
+
+  // It never comes back to a cell.
+  claim every step in 0..result.size {
+    every earlier in 0..step { result[earlier] != result[step] }
+  }
+
   var route: List<Int> = [cell], here = cell
   while @downstream(here) is some(next) {
+    decreases @drainage.positions[here]
+    invariant 0 <= here < @drainage.positions.size
+      and route.last() == here
+      and route.size + @drainage.positions[here] <= 1 << 32
+    invariant every passed in route {
+      0 <= passed < @drainage.positions.size
+        and @drainage.positions[passed] >= @drainage.positions[here]
+    }
+
     route.push(next)
     here = next
   }

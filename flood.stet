@@ -1,0 +1,227 @@
+// Links every cell to the one that its water runs to.
+//
+// Imagine the sea rising from the open edges. Each cell is linked, as the sea reaches it, to a
+// neighbor that the sea has reached already, so the links can't form a loop. A hollow stays dry
+// until the sea comes over the lowest point of its rim, and that's the level of its lake.
+part of drainage
+
+type Position = u32 where it < max_cells
+
+const unlinked: u32 = 0xffff_ffff
+
+// A cell's level is the height of its ground until it's linked.
+data Spot { level: i32, position: u32 }
+
+type Flood {
+  grid: Grid,
+  spots: List<Spot>,
+  sea: i32 = i32.min_value(),
+  links: List<Link> = [],
+  // The positions of links that may have a flat or a hollow beside them.
+  shore: Deque<u32> = Deque(),
+}
+  claim @spots.size == @grid.size()
+  claim every cell, spot in @spots {
+    spot.position == unlinked
+      or (spot.position < @links.size and @links[spot.position].cell == cell)
+  }
+  claim every at, link in @links {
+    link.cell < @spots.size
+      and at < max_cells
+      and link.level <= @sea
+      and @spots[link.cell].position == at
+      and @spots[link.cell].level == link.level
+  }
+  claim every at, link in @links { drains(@grid, @links, at, link) }
+  claim every at in @shore.items() { at < @links.size and @links[at].level == @sea }
+  // The sea has nowhere left to spread, except from the shore.
+  claim every cell, spot in @spots {
+    every other, beside in @spots {
+      if spot.position != unlinked
+          and beside.position == unlinked
+          and beside.level <= spot.level
+          and @grid.touches(cell, other) {
+        @shore.items().has(spot.position)
+      }
+    }
+  }
+
+fn Flood.prefetch_around(self, cell: Int) {
+  for row in -1..=1 { @spots.prefetch(cell + row * @grid.width) }
+}
+
+fn Flood.add(edit self, link: Link, is_shore: Bool) {
+  proved require link.cell < @spots.size and @spots[link.cell].position == unlinked
+  proved require link.level == @sea and drains(@grid, @links, @links.size, link)
+  proved require is_shore or every other, beside in @spots {
+    if beside.position == unlinked and @grid.touches(link.cell, other) { beside.level > @sea }
+  }
+
+  claim @grid == old @grid and @sea == old @sea and @links == old @links + [link]
+  claim @spots == (old @spots).with_item_at(link.cell, Spot {
+    level: link.level,
+    position: u32(old @links.size),
+  })
+
+  claim (old @shore.items()).is_prefix_of(@shore.items())
+
+  position = Position(@links.size)
+  @spots[link.cell] = Spot { level: link.level, position }
+  @links.push(link)
+  if is_shore { @shore.push_back(position) }
+}
+
+// Links a cell at sea level down its steepest slope, or makes it an outlet. If it can be neither,
+// it's on a flat or in a hollow, and is left for `spread` to reach.
+fn Flood.link_downhill(edit self, cell: u32) {
+  proved require cell < @spots.size and @spots[cell] == Spot { level: @sea, position: unlinked }
+  claim @spread_from(old self) and @is_accounted_for(cell)
+  claim every other in 0..@spots.size { other == cell or @spots[other] == (old @spots)[other] }
+
+  var link = Link { cell, level: @sea, next: none, run: 10 }, steepest_drop = 0, is_shore = false
+  around = @grid.around(cell)
+  for turn, neighbor in around {
+    invariant link.cell == cell
+      and link.level == @sea
+      and (link.next is none) == (steepest_drop == 0)
+      and steepest_drop >= 0
+    invariant link.next is none or drains(@grid, @links, @links.size, link)
+    invariant every seen in 0..turn {
+      if @spots[around[seen].cell].position == unlinked {
+        is_shore or @spots[around[seen].cell].level > @sea
+      } else {
+        link.next is not none or @spots[around[seen].cell].level >= @sea
+      }
+    }
+
+    spot = @spots[neighbor.cell]
+    drop = Int(@sea) - spot.level
+    if spot.position != unlinked and drop * link.run > steepest_drop * neighbor.run {
+      (link.next, link.run, steepest_drop) = (spot.position, neighbor.run, drop)
+    }
+
+    is_shore |= (spot.position == unlinked) & (drop >= 0)
+  }
+
+  if link.next is not none or @grid.is_open(cell) { @add(link, is_shore) }
+}
+
+// Links the flats and hollows that can be reached from the shore, nearest first.
+fn Flood.spread(edit self) {
+  claim @spread_from(old self) and @shore.items().size == 0
+
+  while @shore.first() is some(at) {
+    invariant @spread_from(old self)
+
+    around = @grid.around(@links[at].cell)
+    spec before = self
+    for turn, neighbor in around {
+      invariant @spread_from(before)
+        and before.links.is_prefix_of(@links)
+        and before.shore.items().is_prefix_of(@shore.items())
+      invariant every seen in 0..turn {
+        @spots[around[seen].cell].position != unlinked or @spots[around[seen].cell].level > @sea
+      }
+
+      spot = @spots[neighbor.cell]
+      if spot.position == unlinked and spot.level <= @sea {
+        @add(
+          Link { cell: u32(neighbor.cell), level: @sea, next: at, run: neighbor.run },
+          is_shore: true,
+        )
+        if spot.level < @sea { @fill_hollow() }
+      }
+    }
+
+    @shore.pop_front()
+  }
+}
+
+// Links the rest of the hollow that the last link is in. Doing that at once gives a lake one spill
+// point, even if its rim is equally low in several places.
+fn Flood.fill_hollow(edit self) {
+  claim @spread_from(old self)
+  claim (old @links).is_prefix_of(@links) and (old @shore.items()).is_prefix_of(@shore.items())
+
+  // Going on from the deepest cell makes currents follow the lake's bed. The shortest way across
+  // would lay its sediment in straight lines.
+  var waiting = Heap<(i32, u32)>(), at = u32(@links.size - 1)
+  loop {
+    invariant @spread_from(old self)
+    invariant (old @links).is_prefix_of(@links)
+      and (old @shore.items()).is_prefix_of(@shore.items())
+
+    cell = @links[at].cell
+    for neighbor in @grid.around(cell) {
+      invariant @spread_from(old self) and at < @links.size and @links[at].cell == cell
+      invariant (old @links).is_prefix_of(@links)
+        and (old @shore.items()).is_prefix_of(@shore.items())
+
+      spot = @spots[neighbor.cell]
+      if spot.position == unlinked and spot.level < @sea {
+        waiting.push((spot.level, u32(@links.size)), (a, b) => a < b)
+        @add(
+          Link { cell: u32(neighbor.cell), level: @sea, next: at, run: neighbor.run },
+          is_shore: true,
+        )
+      }
+    }
+
+    (_, deepest) = waiting.pop((a, b) => a < b) else return
+    at = deepest
+  }
+}
+
+// All that has changed is that some cells no higher than the sea have been linked, at its level.
+spec fn Flood.spread_from(self, before: Flood) -> Bool {
+  identical(@grid, before.grid)
+    and @sea == before.sea
+    and @spots.size == before.spots.size
+    and every cell, was in before.spots {
+      @spots[cell] == was
+        or (was.position == unlinked
+          and was.level <= @sea
+          and @spots[cell].position != unlinked
+          and @spots[cell].level == @sea)
+    }
+}
+
+// The cell is linked, or else it's below the sea with no way out of its own, so that it will be
+// linked as soon as a neighbor is.
+spec fn Flood.is_accounted_for(self, cell: Int) -> Bool {
+  spot = @spots.get(cell) else return false
+  spot.position != unlinked
+    or (spot.level <= @sea and not @grid.is_open(cell) and every other, beside in @spots {
+      if beside.position != unlinked and @grid.touches(cell, other) { beside.level >= spot.level }
+    })
+}
+
+// With every cell accounted for and no shore left, the sea covers the whole map, since it covers
+// the open edges and the neighbors of any cell that it covers.
+proof fn covers_the_map(flood: Flood) {
+  require flood.shore.items().size == 0
+  require every cell in 0..flood.spots.size { flood.is_accounted_for(cell) }
+  claim every spot in flood.spots { spot.position != unlinked }
+
+  prove every cell in 0..flood.spots.size {
+    (flood.spots[cell].position == unlinked) == (flood.spots[0].position == unlinked)
+  } by {
+    is_like_the_first(flood, cell)
+  }
+
+  grids.has_an_open_corner(flood.grid)
+}
+
+proof fn is_like_the_first(flood: Flood, cell: Int) {
+  require flood.shore.items().size == 0 and 0 <= cell < flood.spots.size
+  require every other in 0..flood.spots.size { flood.is_accounted_for(other) }
+  decreases cell
+  claim (flood.spots[cell].position == unlinked) == (flood.spots[0].position == unlinked)
+
+  if cell > 0 {
+    earlier = if cell % flood.grid.width > 0 { cell - 1 } else { cell - flood.grid.width }
+    prove flood.grid.touches(cell, earlier) and flood.grid.touches(earlier, cell)
+    prove flood.is_accounted_for(cell) and flood.is_accounted_for(earlier)
+    is_like_the_first(flood, earlier)
+  }
+}
