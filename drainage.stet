@@ -36,18 +36,34 @@ pub spec fn drains(grid: Grid, links: [Link], at: Int, link: Link) -> Bool {
     and links[next].level <= link.level
 }
 
+// A cell is dry, or else it's in a lake that's level with its way out and has no lower way out.
+pub spec fn Drainage.is_filled_right(self, cell: Int, height: Int) -> Bool {
+  position = @positions.get(cell) else return false
+  link = @links[position]
+  link.level == height
+    or (link.level > height
+      and not @grid.is_open(cell)
+      and link.next is some(next)
+      and @links[next].level == link.level
+      and every other, at in @positions {
+        if @grid.touches(cell, other) { @links[at].level >= link.level }
+      })
+}
+
 pub fn Drainage.of(grid: Grid, cells: [Ground]) -> Drainage {
   require cells.size == grid.size()
   claim identical(result.grid, grid)
+  claim every cell, ground in cells { result.is_filled_right(cell, ground.height) }
 
   rising = by_height(cells)
   var flood = Flood {
     grid,
+    cells: proof_only(copy cells),
     spots: cells.map(cell => Spot { level: cell.height, position: unlinked }),
   }
 
   for at, (height, cell) in rising {
-    invariant identical(flood.grid, grid)
+    invariant identical(flood.grid, grid) and identical(flood.cells, cells)
     invariant every done in 0..at { flood.is_accounted_for(rising[done].1) }
     invariant every later in at..rising.size {
       flood.sea <= rising[later].0

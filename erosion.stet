@@ -86,5 +86,18 @@ pub fn Terrain.ledger(self) -> Ledger {
 pub fn Terrain.waters(self) -> Waters {
   claim identical(result.grid(), @grid)
 
+  // A cell is dry, or else it's in a lake that's level with its way out and has no lower way out.
+  claim every cell, height in @heights() {
+    level = result.level(cell)
+    level == height
+      or (level > height
+        and not @grid.is_open(cell)
+        and result.downstream(cell) is some(next)
+        and result.level(next) == level
+        and every other in 0..@cells.size {
+          if @grid.touches(cell, other) { result.level(other) >= level }
+        })
+  }
+
   Waters.of(@grid, @cells)
 }

@@ -14,13 +14,14 @@ data Spot { level: i32, position: u32 }
 
 type Flood {
   grid: Grid,
+  cells: ProofOnly<List<Ground>>,
   spots: List<Spot>,
   sea: i32 = i32.min_value(),
   links: List<Link> = [],
   // The positions of links that may have a flat or a hollow beside them.
   shore: Deque<u32> = Deque(),
 }
-  claim @spots.size == @grid.size()
+  claim @spots.size == @grid.size() and @cells.size == @spots.size
   claim every cell, spot in @spots {
     spot.position == unlinked
       or (spot.position < @links.size and @links[spot.position].cell == cell)
@@ -45,6 +46,21 @@ type Flood {
       }
     }
   }
+  // A cell that the sea has passed by is in a hollow.
+  claim every cell, spot in @spots {
+    if spot.position == unlinked {
+      spot.level == @cells[cell].height and (spot.level >= @sea or is_enclosed(@grid, @spots, cell))
+    }
+  }
+  // A linked cell is dry, or else its water is held in on every side, up to the level of its way
+  // out.
+  claim every link in @links {
+    link.level == @cells[link.cell].height
+      or (link.level > @cells[link.cell].height
+        and link.next is some(next)
+        and @links[next].level == link.level
+        and is_enclosed(@grid, @spots, link.cell))
+  }
 
 fn Flood.prefetch_around(self, cell: Int) {
   for row in -1..=1 { @spots.prefetch(cell + row * @grid.width) }
@@ -53,11 +69,16 @@ fn Flood.prefetch_around(self, cell: Int) {
 fn Flood.add(edit self, link: Link, is_shore: Bool) {
   proved require link.cell < @spots.size and @spots[link.cell].position == unlinked
   proved require link.level == @sea and drains(@grid, @links, @links.size, link)
+  proved require @spots[link.cell].level == @sea
+    or (@spots[link.cell].level < @sea and link.next is some(next) and @links[next].level == @sea)
   proved require is_shore or every other, beside in @spots {
     if beside.position == unlinked and @grid.touches(link.cell, other) { beside.level > @sea }
   }
 
-  claim @grid == old @grid and @sea == old @sea and @links == old @links + [link]
+  claim @grid == old @grid
+    and identical(@cells, old @cells)
+    and @sea == old @sea
+    and @links == old @links + [link]
   claim @spots == (old @spots).with_item_at(link.cell, Spot {
     level: link.level,
     position: u32(old @links.size),
@@ -140,6 +161,7 @@ fn Flood.spread(edit self) {
 // Links the rest of the hollow that the last link is in. Doing that at once gives a lake one spill
 // point, even if its rim is equally low in several places.
 fn Flood.fill_hollow(edit self) {
+  proved require @links.size > 0 and @links[@links.size - 1].level == @sea
   claim @spread_from(old self)
   claim (old @links).is_prefix_of(@links) and (old @shore.items()).is_prefix_of(@shore.items())
 
@@ -147,12 +169,22 @@ fn Flood.fill_hollow(edit self) {
   // would lay its sediment in straight lines.
   var waiting = Heap<(i32, u32)>(), at = u32(@links.size - 1)
   loop {
+    invariant every entry in waiting.items() {
+      entry.1 < @links.size and @links[entry.1].level == @sea
+    }
+
+    invariant at < @links.size and @links[at].level == @sea
     invariant @spread_from(old self)
     invariant (old @links).is_prefix_of(@links)
       and (old @shore.items()).is_prefix_of(@shore.items())
 
     cell = @links[at].cell
     for neighbor in @grid.around(cell) {
+      invariant every entry in waiting.items() {
+        entry.1 < @links.size and @links[entry.1].level == @sea
+      }
+
+      invariant at < @links.size and @links[at].level == @sea
       invariant @spread_from(old self) and at < @links.size and @links[at].cell == cell
       invariant (old @links).is_prefix_of(@links)
         and (old @shore.items()).is_prefix_of(@shore.items())
@@ -175,6 +207,7 @@ fn Flood.fill_hollow(edit self) {
 // All that has changed is that some cells no higher than the sea have been linked, at its level.
 spec fn Flood.spread_from(self, before: Flood) -> Bool {
   identical(@grid, before.grid)
+    and identical(@cells, before.cells)
     and @sea == before.sea
     and @spots.size == before.spots.size
     and every cell, was in before.spots {
@@ -186,14 +219,19 @@ spec fn Flood.spread_from(self, before: Flood) -> Bool {
     }
 }
 
-// The cell is linked, or else it's below the sea with no way out of its own, so that it will be
-// linked as soon as a neighbor is.
+// A cell is not on an open edge, and no linked neighbor is below its level.
+spec fn is_enclosed(grid: Grid, spots: [Spot], cell: Int) -> Bool {
+  0 <= cell < spots.size and not grid.is_open(cell) and every other, beside in spots {
+    if beside.position != unlinked and grid.touches(cell, other) {
+      beside.level >= spots[cell].level
+    }
+  }
+}
+
+// A cell is linked, or else it will be as soon as a neighbor is.
 spec fn Flood.is_accounted_for(self, cell: Int) -> Bool {
   spot = @spots.get(cell) else return false
-  spot.position != unlinked
-    or (spot.level <= @sea and not @grid.is_open(cell) and every other, beside in @spots {
-      if beside.position != unlinked and @grid.touches(cell, other) { beside.level >= spot.level }
-    })
+  spot.position != unlinked or (spot.level <= @sea and is_enclosed(@grid, @spots, cell))
 }
 
 // With every cell accounted for and no shore left, the sea covers the whole map, since it covers

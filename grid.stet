@@ -76,3 +76,8 @@ pub inline fn Grid.around(self, cell: Int) -> [Neighbor; 8] {
 pub proof fn has_an_open_corner(grid: Grid) {
   claim grid.is_open(0) or grid.is_open(grid.size() - 1)
 }
+
+pub proof fn touching_is_mutual(grid: Grid, a: Int, b: Int) {
+  about grid.touches(a, b)
+  claim grid.touches(a, b) == grid.touches(b, a)
+}

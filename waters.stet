@@ -15,6 +15,7 @@ pub type Waters {
 
 internal fn Waters.of(grid: Grid, cells: [Ground]) -> Waters {
   claim identical(result.grid(), grid)
+  claim every cell, ground in cells { result.drainage.is_filled_right(cell, ground.height) }
 
   drainage = Drainage.of(grid, cells)
   depths = drainage.links.map(link => u32(Int(link.level) - cells[link.cell].height))
