@@ -1,7 +1,7 @@
 // One step of aging: slopes creep, the water cuts its bed, and it carries what it cut downstream.
 import ./drainage { Drainage, Link, lookahead }
 import ./grid { Grid }
-import ./ground { Current, Ground, Habits, keeps_fixed, total_height }
+import ./ground { Current, Ground, Habits, Share, Span, keeps_fixed, total_height }
 
 // The water over one link.
 data Water {
@@ -12,10 +12,19 @@ data Water {
 
 spec fn total_load(waters: [Water]) -> Int { waters.sum(water => water.load) }
 
+spec fn are_within(waters: [Water], span: Span) -> Bool {
+  every water in waters {
+    span.low <= water.surface <= span.high and water.ceiling <= span.high
+  }
+}
+
 // Runs one step's rain over the map, and returns how much ground it carried off.
 pub fn wear(edit cells: [Ground], grid: Grid, habits: Habits) -> Int {
-  claim total_height(cells) + result == total_height(old cells)
+  claim total_height(cells) + result == total_height(old cells) and result >= 0
   claim keeps_fixed(old cells, cells)
+  claim every span: Span {
+    if span.holds(old cells) { span.holds(cells) }
+  }
 
   creep(edit cells, grid.width, habits)
   drainage = Drainage.of(grid, cells)
@@ -28,6 +37,9 @@ pub fn wear(edit cells: [Ground], grid: Grid, habits: Habits) -> Int {
 fn creep(edit cells: [Ground], width: Int, habits: Habits) {
   claim total_height(cells) == total_height(old cells)
   claim keeps_fixed(old cells, cells)
+  claim every span: Span {
+    if span.holds(old cells) { span.holds(cells) }
+  }
 
   shares = cells.map(ground => ground.creeping_share(habits))
   for cell in 0..cells.size {
@@ -36,9 +48,12 @@ fn creep(edit cells: [Ground], width: Int, habits: Habits) {
   }
 }
 
-fn creep_between(edit cells: [Ground], shares: [u32], first: Int, second: Int) {
+fn creep_between(edit cells: [Ground], shares: [Share], first: Int, second: Int) {
   claim total_height(cells) == total_height(old cells)
   claim keeps_fixed(old cells, cells)
+  claim every span: Span {
+    if span.holds(old cells) { span.holds(cells) }
+  }
 
   (upper, lower) = if cells[first].height > cells[second].height {
     (first, second)
@@ -54,9 +69,17 @@ fn creep_between(edit cells: [Ground], shares: [u32], first: Int, second: Int) {
 fn cut_beds(edit cells: [Ground], links: [Link], flows: [Int], habits: Habits) -> List<Water> {
   claim total_height(cells) + total_load(result) == total_height(old cells)
   claim keeps_fixed(old cells, cells) and result.size == links.size
+  claim every water in result { water.load >= 0 }
+  claim every span: Span {
+    if span.holds(old cells) { span.holds(cells) and are_within(result, span) }
+  }
 
   var waters = List<Water>()
   for at, link in links {
+    invariant every span: Span {
+      if span.holds(old cells) { span.holds(cells) and are_within(waters, span) }
+    }
+
     if links.get(at + lookahead) is some(soon) { cells.prefetch(soon.cell) }
     edit ground = cells[link.cell]
     toward = link.next.map(next => waters[next].surface) else ground.rock
@@ -76,18 +99,29 @@ fn carry_loads(
   flows: [Int],
   habits: Habits,
 ) -> Int {
-  proved require waters.size == links.size
+  proved require waters.size == links.size and every water in waters { water.load >= 0 }
   proved require every at, link in links {
     if link.next is some(next) { next < at }
   }
 
   claim total_height(cells) + result == total_height(old cells) + total_load(old waters)
   claim keeps_fixed(old cells, cells)
+  claim result >= 0
+  claim every span: Span {
+    if span.holds(old cells) and are_within(old waters, span) { span.holds(cells) }
+  }
 
   var carried_off = 0
   for at, link in reverse links {
     invariant total_height(cells) + total_load(waters) + carried_off
       == total_height(old cells) + total_load(old waters)
+    invariant every span: Span {
+      if span.holds(old cells) and are_within(old waters, span) {
+        span.holds(cells) and are_within(waters, span)
+      }
+    }
+
+    invariant carried_off >= 0 and every water in waters { water.load >= 0 }
     invariant every done in at..waters.size { waters[done].load == 0 }
 
     if links.get(at - lookahead) is some(soon) { cells.prefetch(soon.cell) }

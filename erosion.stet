@@ -5,7 +5,7 @@ pub module
 
 import ./aging
 import ./grid as grids { Grid }
-import ./ground as grounds { Ground, keeps_fixed, total_height }
+import ./ground as grounds { Ground, Span, keeps_fixed, total_height }
 import ./regions
 import ./rivers
 import ./survey as surveys
@@ -28,6 +28,13 @@ pub type Terrain { grid: Grid, cells: List<Ground>, starting_ground: Int, carrie
   claim total_height(@cells) + @carried_off == @starting_ground
   // Fixed cells never change height.
   claim every method { keeps_fixed(old @cells, @cells) }
+  // No spike or pit goes beyond the ground that was there, and nothing comes in from off the map.
+  claim every method {
+    every span: Span {
+      if span.holds(old @cells) { span.holds(@cells) }
+    }
+  }
+  claim @carried_off >= 0
   claim every method { identical(@grid, old @grid) }
 
 // Where the ground has gone since the terrain was made, in units of height on one cell.
@@ -45,7 +52,9 @@ pub fn Terrain.new(survey: Survey) -> Terrain fails Problem {
   }
 
   claim if succeeds {
-    result.heights() == survey.heights and result.carried_off == 0
+    result.heights() == survey.heights
+      and result.carried_off == 0
+      and every ground in result.cells { ground.rock == ground.height }
   }
 
   claim if succeeds {

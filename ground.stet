@@ -4,10 +4,17 @@ import ./grid { Run }
 // Wear is counted in small parts of a unit, so that slow wear isn't rounded away.
 const parts_per_unit = 1 << 24
 
+// A whole unit would have come off.
+pub type Wear = u32 where it < parts_per_unit
+
+// The part of a drop that creeps in one step. With any more, a cell could end up below the one that
+// it slumps onto.
+pub type Share = u32 where it <= parts_per_unit / 4
+
 pub data Ground {
   height: i32,
-  rock: i32,      // The top of the bedrock. What lies above it is sediment.
-  wear: u32 = 0,  // The parts that have been loosened, but don't yet make a whole unit.
+  rock: i32,       // The top of the bedrock. What lies above it is sediment.
+  wear: Wear = 0,  // The parts that have been loosened, but don't yet make a whole unit.
   hardness: u16,
   rain: u16,
   is_fixed: Bool = false,
@@ -23,6 +30,13 @@ pub spec fn keeps_fixed(before: [Ground], after: [Ground]) -> Bool {
   }
 }
 
+// The lowest and the highest that any ground may be.
+pub data Span { low: Int, high: Int }
+
+pub spec fn Span.holds(self, cells: [Ground]) -> Bool {
+  every ground in cells { @low <= ground.rock <= ground.height <= @high }
+}
+
 // How loose ground behaves.
 pub data Habits {
   // How hard sediment is, on the same scale as rock. It's never harder than the rock under it.
@@ -35,13 +49,15 @@ pub data Habits {
 
 // The water that leaves a cell.
 pub data Current {
-  flow: Int,
+  flow: Size,
   run: Run,
   toward: i32,  // The height of the water's surface in the next cell.
 }
 
 // Wears the ground down, at most to the water that it drains to, and returns how much came off.
 pub fn Ground.cut(edit self, current: Current, habits: Habits) -> Int {
+  claim 0 <= result == old @height - @height and @height >= min(old @height, current.toward)
+
   drop = Int(@height) - current.toward
   if @is_fixed or drop <= 0 or current.flow == 0 { return 0 }
 
@@ -56,16 +72,14 @@ pub fn Ground.cut(edit self, current: Current, habits: Habits) -> Int {
 
 // How many parts of each unit of drop creep to a lower neighbor in one step. Like cutting, it goes
 // with the rain and the hardness, but only the cell's own rain counts.
-pub fn Ground.creeping_share(self, habits: Habits) -> u32 {
+pub fn Ground.creeping_share(self, habits: Habits) -> Share {
   if @rain == 0 { return 0 }
   share = cutting_share(Current { flow: @rain, run: 10, toward: 0 }, @hardness) * habits.creep / 10
-
-  // With any more, a cell could end up below the one that it slumps onto.
-  u32(min(share, parts_per_unit / 4))
+  Share(min(share, parts_per_unit / 4))
 }
 
 // Moves some ground onto a lower neighbor, where it lies as sediment.
-pub fn Ground.creep_onto(edit self, edit lower: Ground, share: u32) {
+pub fn Ground.creep_onto(edit self, edit lower: Ground, share: Share) {
   drop = Int(@height) - lower.height
   if drop < 2 or @is_fixed or lower.is_fixed { return }
   lower.height = i32(lower.height + @loosen(drop * share))
@@ -74,7 +88,7 @@ pub fn Ground.creep_onto(edit self, edit lower: Ground, share: u32) {
 // Adds to the wear, and takes off the whole units that it comes to.
 fn Ground.loosen(edit self, parts: Int) -> Int {
   amount = (@wear + parts) / parts_per_unit
-  @wear = u32((@wear + parts) % parts_per_unit)
+  @wear = Wear((@wear + parts) % parts_per_unit)
   @height = i32(@height - amount)
   @rock = min(@rock, @height)
   amount
@@ -83,6 +97,8 @@ fn Ground.loosen(edit self, parts: Int) -> Int {
 // Drops the part of a load that the current can't carry, and returns how much that was. The ground
 // isn't raised above `ceiling`.
 pub fn Ground.settle(edit self, load: Int, current: Current, ceiling: i32, habits: Habits) -> Int {
+  claim if load >= 0 { 0 <= result <= load }
+
   if @is_fixed or load == 0 or @height >= ceiling { return 0 }
 
   // A lake's bed rises only halfway to the surface in a step. That spreads a delta out under water,
@@ -111,6 +127,8 @@ fn overload(load: Int, drop: Int, current: Current, settling: u16) -> Int {
 // wear goes with the slope and the square root of the flow. It's solved for the slope after the
 // cut, so no flow is strong enough to overshoot.
 fn cutting_share(current: Current, hardness: u16) -> Int {
+  claim 0 <= result <= parts_per_unit
+
   // Both are in sixteenths, to keep the root of a small flow accurate.
   power = (current.flow * 256).isqrt()
   resistance = Int(hardness) * current.run * 16

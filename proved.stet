@@ -1,5 +1,6 @@
 // Laws about several calls, as a user makes them. This file is only here for its proofs.
 import ./erosion { Habits, Survey, Terrain }
+import ./ground { Span }
 
 // However a terrain is aged, its ledger says just how much ground its heights have lost, and the
 // cells that its survey fixed are as high as they were.
@@ -10,6 +11,15 @@ pub fn age_many_times(survey: Survey, calls: [(Size, Habits)]) -> Terrain {
 
   claim if succeeds {
     every cell in survey.fixed { result.heights()[cell] == survey.heights[cell] }
+  }
+
+  // No cell ends up higher than the survey's highest, or lower than its lowest.
+  claim if succeeds {
+    every span: Span {
+      if every height in survey.heights { span.low <= height <= span.high } {
+        every height in result.heights() { span.low <= height <= span.high }
+      }
+    }
   }
 
   var terrain = Terrain.new(survey)
