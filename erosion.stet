@@ -45,6 +45,7 @@ pub data Ledger {
 }
 
 pub fn Terrain.new(survey: Survey) -> Terrain fails Problem {
+  claim succeeds == surveys.is_sound(survey)
   claim if succeeds {
     result.grid.width == survey.width
       and result.grid.open_edges == survey.open_edges

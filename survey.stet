@@ -44,6 +44,26 @@ Problem is Shown {
   }
 }
 
+// The surveys that are accepted.
+pub spec fn is_sound(survey: Survey) -> Bool {
+  size = survey.heights.size
+  survey.width >= 1
+    and 1 <= size <= max_cells
+    and size % survey.width == 0
+    and survey.open_edges.size > 0
+    and (every height in survey.heights { -(1 << 31) <= height < 1 << 31 })
+    and fits(survey.hardness, size)
+    and fits(survey.rainfall, size)
+    and every cell in survey.fixed { 0 <= cell < size }
+}
+
+spec fn fits(layer: Layer, size: Int) -> Bool {
+  match layer {
+    :everywhere(number) => 0 <= number <= 65_535
+    :per_cell(numbers) => numbers.size == size and every number in numbers { 0 <= number <= 65_535 }
+  }
+}
+
 pub fn read_grid(survey: Survey) -> Grid fails Problem {
   size = survey.heights.size
   if survey.width < 1 or size == 0 { fail :no_cells }
