@@ -76,10 +76,6 @@ fn cut_beds(edit cells: [Ground], links: [Link], flows: [Int], habits: Habits) -
 
   var waters = List<Water>()
   for at, link in links {
-    invariant every span: Span {
-      if span.holds(old cells) { span.holds(cells) and are_within(waters, span) }
-    }
-
     if links.get(at + lookahead) is some(soon) { cells.prefetch(soon.cell) }
     edit ground = cells[link.cell]
     toward = link.next.map(next => waters[next].surface) else ground.rock

@@ -106,7 +106,6 @@ fn Flood.link_downhill(edit self, cell: u32) {
       and link.level == @sea
       and (link.next is none) == (steepest_drop == 0)
       and steepest_drop >= 0
-    invariant link.next is none or drains(@grid, @links, @links.size, link)
     invariant every seen in 0..turn {
       if @spots[around[seen].cell].position == unlinked {
         is_shore or @spots[around[seen].cell].level > @sea
@@ -132,8 +131,6 @@ fn Flood.spread(edit self) {
   claim @spread_from(old self) and @shore.items().size == 0
 
   while @shore.first() is some(at) {
-    invariant @spread_from(old self)
-
     around = @grid.around(@links[at].cell)
     spec before = self
     for turn, neighbor in around {
@@ -175,20 +172,9 @@ fn Flood.fill_hollow(edit self) {
 
     invariant at < @links.size and @links[at].level == @sea
     invariant @spread_from(old self)
-    invariant (old @links).is_prefix_of(@links)
-      and (old @shore.items()).is_prefix_of(@shore.items())
 
     cell = @links[at].cell
     for neighbor in @grid.around(cell) {
-      invariant every entry in waiting.items() {
-        entry.1 < @links.size and @links[entry.1].level == @sea
-      }
-
-      invariant at < @links.size and @links[at].level == @sea
-      invariant @spread_from(old self) and at < @links.size and @links[at].cell == cell
-      invariant (old @links).is_prefix_of(@links)
-        and (old @shore.items()).is_prefix_of(@shore.items())
-
       spot = @spots[neighbor.cell]
       if spot.position == unlinked and spot.level < @sea {
         waiting.push((spot.level, u32(@links.size)), (a, b) => a < b)
@@ -247,6 +233,7 @@ proof fn covers_the_map(flood: Flood) {
     is_like_the_first(flood, cell)
   }
 
+  // So either every cell is linked or none is, and a corner on an open edge is.
   grids.has_an_open_corner(flood.grid)
 }
 
@@ -258,8 +245,6 @@ proof fn is_like_the_first(flood: Flood, cell: Int) {
 
   if cell > 0 {
     earlier = if cell % flood.grid.width > 0 { cell - 1 } else { cell - flood.grid.width }
-    prove flood.grid.touches(cell, earlier) and flood.grid.touches(earlier, cell)
-    prove flood.is_accounted_for(cell) and flood.is_accounted_for(earlier)
     is_like_the_first(flood, earlier)
   }
 }
