@@ -18,3 +18,21 @@
 4. A hollow fills to its spill point, no higher and no lower.
 5. Aging never leaves a spike above my highest ground, or a pit below my lowest.
 6. A stretch of river's rank counts every stream that feeds it, once.
+
+## Other rules
+- Water runs to any of a cell's eight neighbors, so it slips through a wall that's joined only at
+  its corners. A diagonal counts as 1.4 cells.
+- A flat drains to its nearest way off. In a lake, currents follow the deepest part of the bed.
+- A lake has one spill point, even if its rim is equally low in several places.
+- A hollow is a lake even if no rain falls on it, and no water evaporates.
+- Water doesn't cut an outlet's rock, since there's nothing below it to cut toward. So a lake that's
+  held in by the edge of the map silts up, but doesn't drain.
+- A fixed cell neither loses nor gains ground. Water and its load pass over it.
+- Sediment never piles up above the water that brought it, but it can dam a side valley.
+- A lake's bed rises at most halfway to the surface in a step, rounded up, so a small lake lets some
+  sediment through.
+- Slopes creep only where rain falls, and between cells that share a side and differ by at least 2.
+- A river carries on across a lake, but never rises in one.
+- Ties in the lists go to the lowest cell number: a lake's first cell, a basin's outlet, or a
+  stretch's first cell.
+- Asking `Waters` about a cell that isn't on the map is the caller's bug, and panics.

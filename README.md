@@ -1,3 +1,88 @@
 # erosion
 
-A Stet package that ages a height grid by running water over it. SPEC.md describes it.
+A Stet package that ages a height grid by running water over it. Rain runs downhill, cuts valleys,
+fills hollows and drops sediment where it slows. You get the worn heights, the lakes, the drainage
+basins and a ranked river network, with every unit of ground accounted for. It uses only whole
+numbers, so the same map always ages the same way.
+
+Add it to a program with `stet add PATH/TO/THIS/FOLDER local/erosion`.
+
+```stet
+import local/erosion { Survey, Terrain }
+
+fn main() {
+  var terrain = Terrain.new(Survey {
+    width: 5,
+    heights: [
+      9000, 8000, 7000, 8000, 9000,
+      8000, 6000, 1000, 6000, 8000,
+      7000, 5000, 4000, 5000, 7000,
+      6000, 3000, 2000, 3000, 6000,
+    ],
+    open_edges: [:south],
+    fixed: [12],  // A dam. The cell in column x of row y is number y * width + x.
+  })
+
+  terrain.age(5)
+  Console.print("{terrain.heights()}")
+  Console.print("{terrain.ledger()}")
+
+  waters = terrain.waters()
+  for lake in waters.lakes() { Console.print("a lake at {lake.level} covers {lake.cells}") }
+  for basin in waters.basins() { Console.print("{basin.cells.size} cells drain to {basin.outlet}") }
+  for stretch in waters.rivers(min_flow: 200) {
+    Console.print("{stretch.cells} is fed by {stretch.sources}")
+  }
+}
+```
+
+To see it at work, run `stet build demo/main.stet -o tmp/demo && tmp/demo`. That ages some random
+hills, and draws them in before.bmp and after.bmp. It takes `--size`, `--steps` and `--seed`.
+
+## What you pass in
+`Terrain.new` takes a `Survey`, and fails with a `Problem` that says what's wrong with a bad one.
+
+| Field | What it is | Default |
+|-|-|-|
+| `width`, `heights` | The heights, row by row from the north-west corner. Each fits in 32 bits, and there may be up to 2^30. | |
+| `open_edges` | Where water may leave: any of `:north`, `:east`, `:south` and `:west`. | All four |
+| `hardness` | `:everywhere(n)` or `:per_cell(list)`, from 0 to 65,535. Twice as hard wears about half as fast. | 100 |
+| `rainfall` | The same. Four times the rain wears about twice as fast. | 100 |
+| `fixed` | The numbers of the cells that must keep their height. | None |
+
+Ground moves in whole units, so fine units give the smoothest result. If your heights run from 0 to
+255, multiply them by 256 first.
+
+## What you can ask
+| Call | What it does |
+|-|-|
+| `terrain.age(steps)` | Lets it rain. About 100 steps cut clear valleys, and you can call it again to go on. |
+| `terrain.age(steps, Habits { … })` | The same, with your own `creep` (how fast slopes slump, 30), `settling` (how readily sediment drops, 50) or `sediment_hardness` (50). |
+| `terrain.heights()`, `terrain.sediment()` | Each cell's height, and how much of that is sediment. |
+| `terrain.ledger()` | The ground `removed`, `deposited` and `carried_off` since the start. |
+| `terrain.waters()` | Works out the drainage as it is now, for the calls below. |
+| `waters.lakes()` | Each lake's `level`, `spill` cell, `volume` and `cells`, largest first. |
+| `waters.basins()` | Each basin's `outlet` and `cells`, largest first. |
+| `waters.rivers(min_flow)` | The stretches between confluences, from the one that the most streams feed. Each has its `cells`, the stretch that it `joins`, its number of `sources`, its Strahler `order` and its `flow`. |
+| `waters.downstream(cell)`, `route(cell)` | Where a cell's water goes next, and its whole way off the map. |
+| `waters.level(cell)`, `flow(cell)` | The height of a cell's lake or ground, and the rain that passes through it. At the default rainfall, a flow of 25,000 is 250 cells' worth. |
+
+A step takes about a quarter of a second for each million cells, on one core, and 80 bytes a cell.
+
+## What's proved
+- Ground removed equals ground deposited plus ground carried off. What's carried off is exactly what
+  the heights have lost in total, and what's deposited is exactly the sediment on the map.
+- A cell that the survey fixed never changes height.
+- From every cell, water reaches an open edge. It goes from neighbor to neighbor, never comes back
+  to a cell, and its surface never rises.
+- Water stands over a cell only if it's level with its way out, and has no lower way out. So a
+  hollow is filled exactly to its spill point.
+- No cell ends up above the survey's highest or below its lowest.
+- A survey is accepted exactly when it's a rectangle with an open edge, and its numbers are in range.
+
+## What's only tested
+- That water takes the steepest way down, the flows, and the lists of lakes, basins and rivers with
+  their ranks. These are compared with plain versions on random maps.
+- How much is cut, crept and dropped in each place, which is checked on small examples.
+- That aging and finding the drainage come to an end without a panic. Indexes and sums are checked
+  as they run. The tests include the extreme heights, and maps of a million cells.
