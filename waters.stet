@@ -44,6 +44,9 @@ pub fn Waters.route(self, cell: Int) -> List<Int> {
       and @level(result[step]) <= @level(result[step - 1])
   }
 
+  // The route goes the whole way, and doesn't stop at an open edge whose water runs on.
+  claim @downstream(result[result.size - 1]) is none
+
   // It never comes back to a cell.
   claim every step in 0..result.size {
     every earlier in 0..step { result[earlier] != result[step] }

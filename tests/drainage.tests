@@ -30,6 +30,7 @@ test "every cell drains to an open edge, with no loop and no step uphill" (sketc
   for cell in all_cells(survey) {
     route = waters.route(cell)
     expect route[0] == cell and is_on_open_edge(survey, route[route.size - 1])
+    expect waters.downstream(route[route.size - 1]) is none
     expect Set.of(route).size == route.size
     if waters.downstream(cell) is some(next) {
       expect route[1] == next and neighbors(survey, cell).has(next)
