@@ -1,4 +1,4 @@
-import erosion { Basin, Lake, Survey, Terrain }
+import erosion { Basin, Edge, Lake, Survey, Terrain }
 import ./maps { Sketch, all_cells, neighbors }
 
 test "a crater fills to the notch in its rim" {
@@ -22,15 +22,22 @@ test "a lake with two equal ways out takes one of them" {
   expect waters.lakes() == [Lake { level: 5, spill: 0, volume: 16, cells: [1, 2, 3, 4] }]
 }
 
+// Either lake may be the one that's nearer to the outlet.
+test "of two equal lakes, the one with the lowest cell comes first" {
+  survey = Survey { width: 5, heights: [5, 1, 5, 1, 5], open_edges: [each(Edge.west, Edge.east)] }
+  expect Terrain.new(survey).waters().lakes().map(lake => lake.cells) == [[1], [3]]
+}
+
 test "the lakes are the connected pieces of the flooded ground" (sketch: Sketch) {
   survey = sketch.survey()
   waters = Terrain.new(survey).waters()
   lakes = waters.lakes()
   flooded = all_cells(survey).filter(cell => waters.level(cell) > survey.heights[cell])
   expect lakes.flat_map(lake => lake.cells).sorted() == flooded
-  expect lakes.map(lake => -lake.volume).is_sorted()
+  expect lakes.map(lake => (-lake.volume, lake.cells[0])).is_sorted()
 
   for lake in lakes {
+    expect lake.cells.is_sorted()
     expect lake.volume == lake.cells.sum(cell => lake.level - survey.heights[cell])
     expect survey.heights[lake.spill] == lake.level
     for cell in lake.cells {
@@ -47,12 +54,20 @@ test "a ridge divides two basins" {
     == [Basin { outlet: 4, cells: [2, 3, 4] }, Basin { outlet: 0, cells: [0, 1] }]
 }
 
+// Either outlet may be the one on lower ground.
+test "of two equal basins, the one whose outlet has the lowest number comes first" {
+  (west, east) = each((1, 2), (2, 1))
+  survey = Survey { width: 4, heights: [west, 9, 9, east], open_edges: [:west, :east] }
+  expect Terrain.new(survey).waters().basins()
+    == [Basin { outlet: 0, cells: [0, 1] }, Basin { outlet: 3, cells: [2, 3] }]
+}
+
 test "each cell is in the basin of the outlet that it drains to" (sketch: Sketch) {
   survey = sketch.survey()
   waters = Terrain.new(survey).waters()
   basins = waters.basins()
   expect basins.flat_map(basin => basin.cells).sorted() == all_cells(survey)
-  expect basins.map(basin => -basin.cells.size).is_sorted()
+  expect basins.map(basin => (-basin.cells.size, basin.outlet)).is_sorted()
   for basin in basins {
     expect basin.cells
       == all_cells(survey).filter(cell => waters.route(cell).last() == basin.outlet)

@@ -47,7 +47,7 @@ test "the network agrees with following each stream from its source" (sketch: Sk
   streams = wet.filter(cell => not below_wet.has(cell)).map(source => waters.route(source))
   expect rivers.flat_map(stretch => stretch.cells).sorted()
     == Set.of(streams.flat_map(stream => stream)).keys().sorted()
-  expect rivers.map(stretch => -stretch.sources).is_sorted()
+  expect rivers.map(stretch => (-stretch.sources, stretch.cells[0])).is_sorted()
 
   for rank, stretch in rivers {
     for cell in stretch.cells {
