@@ -1,5 +1,5 @@
 import erosion { Survey, Terrain }
-import ./maps { Sketch, all_cells, is_on_open_edge, neighbors, rain_on }
+import ./maps { Sketch, all_cells, distance, is_on_open_edge, neighbors, rain_on }
 
 // Drowns the whole map, and lets water run off wherever it can until none moves.
 fn settled_levels(survey: Survey) -> List<Int> {
@@ -48,10 +48,9 @@ test "water takes the steepest way down" (sketch: Sketch) {
   }
 }
 
-// A diagonal is 1.4 cells long.
+// The drop over 14 cells, which is a whole number on a diagonal too.
 fn slope(survey: Survey, waters: erosion.Waters, from: Int, to: Int) -> Int {
-  is_straight = from % survey.width == to % survey.width or from / survey.width == to / survey.width
-  (waters.level(from) - waters.level(to)) * if is_straight { 14 } else { 10 }
+  (waters.level(from) - waters.level(to)) * 140 / distance(survey, from, to)
 }
 
 test "a cell's flow is the rain on all the cells that drain through it" (sketch: Sketch) {

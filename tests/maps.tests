@@ -1,5 +1,5 @@
 // Random maps for the other tests, and plain answers about their shape.
-import erosion { Edge, Survey }
+import erosion { Edge, Layer, Survey }
 import random
 
 // A few heights make many ties, flats and lakes. The extremes try the arithmetic.
@@ -47,6 +47,12 @@ pub fn neighbors(survey: Survey, cell: Int) -> List<Int> {
   })
 }
 
+// How far a cell is from its neighbor, in tenths of a cell.
+pub fn distance(survey: Survey, from: Int, to: Int) -> Int {
+  is_straight = from % survey.width == to % survey.width or from / survey.width == to / survey.width
+  if is_straight { 10 } else { 14 }
+}
+
 pub fn is_on_open_edge(survey: Survey, cell: Int) -> Bool {
   Survey { width, heights, open_edges, .. } = survey
   (open_edges.has(:north) and cell < width)
@@ -55,9 +61,12 @@ pub fn is_on_open_edge(survey: Survey, cell: Int) -> Bool {
     or (open_edges.has(:east) and (cell + 1) % width == 0)
 }
 
-pub fn rain_on(survey: Survey, cell: Int) -> Int {
-  match survey.rainfall {
-    :everywhere(rain) => rain
-    :per_cell(rains) => rains[cell]
+pub fn rain_on(survey: Survey, cell: Int) -> Int { number_in(survey.rainfall, cell) }
+pub fn hardness_of(survey: Survey, cell: Int) -> Int { number_in(survey.hardness, cell) }
+
+fn number_in(layer: Layer, cell: Int) -> Int {
+  match layer {
+    :everywhere(number) => number
+    :per_cell(numbers) => numbers[cell]
   }
 }

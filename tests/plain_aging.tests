@@ -1,0 +1,130 @@
+// A slow, plain version of aging, which says just how much is cut, crept and dropped in each cell.
+// All that it takes from the package is where each cell's water goes, so keep its sums its own.
+import erosion { Habits, Survey, Terrain, Waters }
+import ./maps { Sketch, all_cells, distance, hardness_of, rain_on }
+
+type Steps = Int where 1 <= it <= 6
+
+// Wear is counted in this many parts of a unit.
+const unit = 16_777_216
+
+data PlainTerrain {
+  survey: Survey,
+  habits: Habits,
+  heights: List<Int>,
+  rock: List<Int>,
+  wear: List<Int>,
+  carried_off: Int = 0,
+}
+
+fn PlainTerrain.new(survey: Survey, habits: Habits) -> PlainTerrain {
+  wear = List.filled(survey.heights.size, 0)
+  PlainTerrain { survey, habits, heights: survey.heights, rock: survey.heights, wear }
+}
+
+fn PlainTerrain.step(edit self) {
+  for cell in 0..@heights.size {
+    if cell % @survey.width != 0 { @creep(cell, cell - 1) }
+    if cell / @survey.width != 0 { @creep(cell, cell - @survey.width) }
+  }
+
+  waters = Terrain.new(Survey { ..@survey, heights: @heights }).waters()
+  for cell in 0..@heights.size {
+    if waters.downstream(cell) is none { @carried_off += @wash(waters, cell, @rock[cell]).load }
+  }
+}
+
+fn PlainTerrain.creep(edit self, a: Int, b: Int) {
+  (high, low) = if @heights[a] < @heights[b] { (b, a) } else { (a, b) }
+  drop = @heights[high] - @heights[low]
+  if drop <= 1 or @survey.fixed.has(a) or @survey.fixed.has(b) { return }
+
+  share = stream_power(rain_on(@survey, high), 10, hardness_of(@survey, high)) * @habits.creep / 10
+  moved = @take_off(high, drop * min(share, unit / 4))
+  @heights[low] += moved
+}
+
+// What a cell hands downstream: its load, and the height of the water that brings it.
+data Stream { load: Int, height: Int }
+
+// Cuts a cell toward the water below it, washes all that's upstream, and drops what settles here.
+fn PlainTerrain.wash(edit self, waters: Waters, cell: Int, below: Int) -> Stream {
+  flow = waters.flow(cell)
+  run = waters.downstream(cell).map(next => distance(@survey, cell, next)) else 10
+  is_fixed = @survey.fixed.has(cell)
+
+  var load = if is_fixed { 0 } else { @cut(cell, below, flow, run) }
+  surface = max(@heights[cell], below)
+
+  var ceiling = surface
+  for other in 0..@heights.size {
+    if waters.downstream(other) != cell { continue }
+    stream = @wash(waters, other, surface)
+    load += stream.load
+    ceiling = max(ceiling, stream.height)
+  }
+
+  if not is_fixed and waters.downstream(cell) is not none {
+    drop = @heights[cell] - below
+    dropped = min(settled(load, drop, flow, run * @habits.settling), ceiling - @heights[cell])
+    @heights[cell] += dropped
+    load -= dropped
+  }
+
+  Stream { load, height: max(@heights[cell], below) }
+}
+
+// A cell loses what its bare rock would, or what its sediment would if that's more.
+fn PlainTerrain.cut(edit self, cell: Int, below: Int, flow: Int, run: Int) -> Int {
+  drop = max(@heights[cell] - below, 0)
+  as_rock = drop * stream_power(flow, run, hardness_of(@survey, cell))
+  as_sediment = drop * stream_power(flow, run, @habits.sediment_hardness)
+  @take_off(cell, max(as_rock, min(as_sediment, (@heights[cell] - @rock[cell]) * unit)))
+}
+
+fn PlainTerrain.take_off(edit self, cell: Int, parts: Int) -> Int {
+  // `wear` is all the parts that the cell has ever lost.
+  units = (@wear[cell] + parts) / unit - @wear[cell] / unit
+  @wear[cell] += parts
+  @heights[cell] -= units
+  @rock[cell] = min(@rock[cell], @heights[cell])
+  units
+}
+
+// root(flow) / (root(flow) + run * hardness), in parts of a unit, with the root in sixteenths.
+fn stream_power(flow: Int, run: Int, hardness: Int) -> Int {
+  if flow == 0 { return 0 }
+  root = (16 * 16 * flow).isqrt()
+  unit * root / (root + 16 * run * hardness)
+}
+
+// A lake takes up to half of its depth. A stream drops the most that leaves it fully loaded on its
+// new slope, which this finds by trial.
+fn settled(load: Int, drop: Int, flow: Int, drag: Int) -> Int {
+  if drop < 0 { return min(load, (-drop).ceil_div(2)) }
+
+  var amount = 0
+  for bit in reverse 0..40 {
+    more = amount + (1 << bit)
+    if more <= load and i128(load - more) * drag >= i128(flow) * (drop + more) { amount = more }
+  }
+
+  amount
+}
+
+test "each step moves just the ground that the plain version does" (
+  sketch: Sketch,
+  steps: Steps,
+  odd_habits: Habits,
+) {
+  (survey, habits) = (sketch.survey(), each(Habits {}, odd_habits))
+  var terrain = Terrain.new(survey), plain = PlainTerrain.new(survey, habits)
+  for _ in 0..steps {
+    terrain.age(1, habits)
+    plain.step()
+    expect terrain.heights() == plain.heights
+    expect terrain.sediment()
+      == all_cells(survey).map(cell => plain.heights[cell] - plain.rock[cell])
+    expect terrain.ledger().carried_off == plain.carried_off
+  }
+}
