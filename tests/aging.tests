@@ -17,6 +17,18 @@ fn slope(heights: [Int]) -> Survey {
   Survey { width: heights.size, heights: copy heights, open_edges: [:east] }
 }
 
+// Three cells that drain to the south-east, between walls that are fixed and get no rain.
+fn diagonal(top: Int, middle: Int, bottom: Int) -> Survey {
+  wall = 90_000
+  Survey {
+    width: 3,
+    heights: [top, wall, wall, wall, middle, wall, wall, wall, bottom],
+    open_edges: [:south],
+    rainfall: :per_cell([100, 0, 0, 0, 100, 0, 0, 0, 100]),
+    fixed: [1, 2, 3, 5, 6, 7],
+  }
+}
+
 test "the ledger balances, and agrees with the map" (sketch: Sketch, steps: Steps, habits: Habits) {
   survey = sketch.survey()
   terrain = aged(survey, steps, habits)
@@ -80,6 +92,11 @@ test "steep, wet and soft ground is cut fastest" {
   expect aged(survey, 1).heights() == [drop - cut, 0]
 }
 
+// Of the drop of 10,000, the share is 10 / (10 + 14 * 100), where a straight step would lose 99.
+test "a diagonal is cut as a slope of 1.4 cells, and doesn't creep" {
+  expect aged(diagonal(10_000, 0, 0), 1, each(no_creep, Habits {})).heights()[0] == 10_000 - 70
+}
+
 test "a busy channel is cut faster than its head" {
   heights = aged(slope([4000, 3000, 2000, 1000, 0]), 1).heights()
   expect heights == [3990, 2986, 1983, 981, 0]
@@ -113,6 +130,39 @@ test "a stream drops its load where it slows, unless settling is off" {
   expect aged(survey, 1, Habits { ..no_creep, settling: 0 }).ledger().deposited == 0
 }
 
+// The middle cell gets a load of 99, and has a flow of 200 and a drop of 50. With a drag of
+// run * settling, it keeps (99 * drag - 200 * 50) / (drag + 200).
+test "a stream drops just what it can't carry, which is more on a diagonal" {
+  (settling, straight, slanted) = each((10, 0, 11), (50, 56, 65), (100, 74, 80))
+  habits = Habits { ..no_creep, settling: u16(settling) }
+  expect aged(slope([10_050, 50, 0]), 1, habits).ledger()
+    == Ledger { removed: 99, deposited: straight, carried_off: 99 - straight }
+  expect aged(diagonal(14_050, 50, 0), 1, habits).ledger()
+    == Ledger { removed: 99, deposited: slanted, carried_off: 99 - slanted }
+}
+
+// Two streams come over fixed sills onto cell 2, which is flat and would keep more than 30.
+test "where streams meet, sediment piles up as far as the highest of them" {
+  (west, east) = each((30, 20), (20, 30))
+  wall = 90_000
+  survey = Survey {
+    width: 4,
+    heights: [20_000, west, 0, east, wall, wall, 0, wall],
+    open_edges: [:south],
+    fixed: [1, 3, 4, 5, 7],
+  }
+
+  expect aged(survey, 1).heights()[2] == 30
+}
+
+// 297 creeps onto the outlet, and a flow of 100 washes off 1 / (1 + hardness) of it.
+test "sediment is as hard as the habits say, but no harder than the rock under it" {
+  (hardness, washed_off) = each((0, 297), (1, 148), (50, 5), (100, 2), (65_535, 2))
+  survey = Survey { ..slope([10_000, 0]), rainfall: :per_cell([100, 0]) }
+  habits = Habits { sediment_hardness: u16(hardness) }
+  expect aged(survey, 1, habits).sediment() == [0, 297 - washed_off]
+}
+
 test "sediment on hard rock washes away, and the rock stays" {
   survey = Survey { ..slope([1000, 10, 0]), hardness: :per_cell([1, 65_535, 100]) }
   expect aged(survey, 1).sediment()[1] > 100
@@ -126,6 +176,19 @@ test "a bank creeps down under rain, but not from or onto a fixed cell" {
   expect aged(survey, 1, Habits {}).heights() == [9703, 297, 20_000]
   expect aged(survey, 1, Habits { creep: 65_535 }).heights() == [7500, 2500, 20_000]
   expect aged(Survey { ..survey, fixed: [1, 2] }, 1, Habits {}).heights() == survey.heights
+}
+
+// The share that creeps is 3 * root(rain) / (root(rain) + 10 * hardness).
+test "a bank creeps by its own rain and hardness" {
+  (rain, hardness, crept) = each((400, 100, 588), (100, 200, 149), (0, 100, 0))
+  survey = Survey {
+    ..slope([10_000, 0, 20_000]),
+    rainfall: :per_cell([rain, 100, 100]),
+    hardness: :per_cell([hardness, 100, 100]),
+    fixed: [2],
+  }
+
+  expect aged(survey, 1, Habits {}).heights() == [10_000 - crept, crept, 20_000]
 }
 
 test "what creeps onto an outlet is washed off again" {
