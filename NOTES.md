@@ -28,7 +28,8 @@
 - Water doesn't cut an outlet's rock, since there's nothing below it to cut toward. So a lake that's
   held in by the edge of the map silts up, but doesn't drain.
 - A fixed cell neither loses nor gains ground. Water and its load pass over it.
-- Sediment never piles up above the water that brought it, but it can dam a side valley.
+- Sediment never piles up above the water that brought it. Where streams meet, that's the highest of
+  them, so it can dam a side valley. A slope with no rain on it or above it isn't a stream.
 - A lake's bed rises at most halfway to the surface in a step, rounded up, so a small lake lets some
   sediment through.
 - Slopes creep only where rain falls, and between cells that share a side and differ by at least 2.

@@ -7,7 +7,7 @@ import ./ground { Current, Ground, Habits, Share, Span, keeps_fixed, total_heigh
 data Water {
   load: Int,  // The ground that it holds.
   surface: i32,
-  ceiling: i32,  // The highest surface that drains into it. Sediment can't pile up above that.
+  ceiling: i32,  // The highest water that runs into it. Sediment can't pile up above that.
 }
 
 spec fn total_load(waters: [Water]) -> Int { waters.sum(water => water.load) }
@@ -127,7 +127,9 @@ fn carry_loads(
       edit below = waters[next]
       current = Current { flow: flows[at], run: link.run, toward: below.surface }
       below.load += load - ground.settle(load, current, ceiling, habits)
-      below.ceiling = max(below.ceiling, max(surface, ground.height))
+      if current.flow > 0 {
+        below.ceiling = max(below.ceiling, max(surface, ground.height))
+      }
     } else {
       carried_off += load
     }

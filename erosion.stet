@@ -64,6 +64,11 @@ pub fn Terrain.new(survey: Survey) -> Terrain fails Problem {
     }
   }
 
+  // Each cell has its own hardness and rain, and no other cell is fixed.
+  claim if succeeds {
+    every cell, ground in result.cells { surveys.describes(survey, cell, ground) }
+  }
+
   grid = surveys.read_grid(survey)
   cells = surveys.read_ground(survey)
   Terrain { grid, starting_ground: cells.sum(cell => cell.height), cells }

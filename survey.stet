@@ -64,6 +64,21 @@ spec fn fits(layer: Layer, size: Int) -> Bool {
   }
 }
 
+// The ground has the hardness and the rain that the survey gives this cell, and is fixed only if
+// the survey says so.
+pub spec fn describes(survey: Survey, cell: Int, ground: Ground) -> Bool {
+  gives(survey.hardness, cell, ground.hardness)
+    and gives(survey.rainfall, cell, ground.rain)
+    and if ground.is_fixed { survey.fixed.has(cell) }
+}
+
+spec fn gives(layer: Layer, cell: Int, value: Int) -> Bool {
+  match layer {
+    :everywhere(number) => number == value
+    :per_cell(numbers) => numbers.get(cell) == value
+  }
+}
+
 pub fn read_grid(survey: Survey) -> Grid fails Problem {
   size = survey.heights.size
   if survey.width < 1 or size == 0 { fail :no_cells }
@@ -77,7 +92,9 @@ pub fn read_ground(survey: Survey) -> List<Ground> fails Problem {
   claim if succeeds {
     result.size == survey.heights.size
       and (every cell, ground in result {
-        ground.height == survey.heights[cell] and ground.rock == ground.height
+        ground.height == survey.heights[cell]
+          and ground.rock == ground.height
+          and describes(survey, cell, ground)
       })
       and every cell in survey.fixed { 0 <= cell < result.size and result[cell].is_fixed }
   }

@@ -1,5 +1,5 @@
 import erosion { Edge, Habits, Ledger, Survey, Terrain }
-import ./maps { Sketch }
+import ./maps { Sketch, all_cells }
 
 type Steps = Int where 0 <= it <= 20
 
@@ -153,6 +153,32 @@ test "where streams meet, sediment piles up as far as the highest of them" {
   }
 
   expect aged(survey, 1).heights()[2] == 30
+}
+
+// The only water on cell 2 comes over a sill of 20. The bank east of it slopes that way too.
+test "a dry bank doesn't let sediment pile up above the water that brought it" {
+  wall = 90_000
+  survey = Survey {
+    width: 4,
+    heights: [20_000, 20, 0, 500, wall, wall, 0, wall],
+    open_edges: [:south],
+    rainfall: :per_cell([100, 0, 0, 0, 0, 0, 0, 0]),
+    fixed: [1],
+  }
+
+  expect aged(survey, 1).heights()[2] == 20
+}
+
+test "sediment never piles up above the water that brought it" (sketch: Sketch, settling: u16) {
+  survey = sketch.survey()
+  waters = Terrain.new(survey).waters()
+  heights = aged(survey, 1, Habits { ..no_creep, settling }).heights()
+  for cell, height in heights {
+    streams =
+      all_cells(survey).filter(from => waters.downstream(from) == cell and waters.flow(from) > 0)
+    expect height <= waters.level(cell)
+      or streams.any(from => height <= max(waters.level(from), heights[from]))
+  }
 }
 
 // 297 creeps onto the outlet, and a flow of 100 washes off 1 / (1 + hardness) of it.

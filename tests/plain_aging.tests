@@ -61,7 +61,7 @@ fn PlainTerrain.wash(edit self, waters: Waters, cell: Int, below: Int) -> Stream
     if waters.downstream(other) != cell { continue }
     stream = @wash(waters, other, surface)
     load += stream.load
-    ceiling = max(ceiling, stream.height)
+    if waters.flow(other) != 0 { ceiling = max(ceiling, stream.height) }
   }
 
   if not is_fixed and waters.downstream(cell) is not none {
