@@ -27,13 +27,32 @@ pub type Drainage {
   claim every cell, at in @positions { at < @links.size and @links[at].cell == cell }
   claim every at, link in @links { link.cell < @positions.size and @positions[link.cell] == at }
   claim every at, link in @links { drains(@grid, @links, at, link) }
+  // No neighbor offers a steeper way down than the one that a link takes.
+  claim every link in @links {
+    every other, at in @positions { is_no_steeper(@grid, @links, link, other, @links[at].level) }
+  }
 
 // A link leaves the map at an open edge, or runs to an earlier link that's beside it and no higher.
+// It only runs on from an open edge if that takes it downhill.
 pub spec fn drains(grid: Grid, links: [Link], at: Int, link: Link) -> Bool {
   next = link.next else return grid.is_open(link.cell)
   next < at <= links.size
     and grid.touches(link.cell, links[next].cell)
+    and link.run == grid.run(link.cell, links[next].cell)
     and links[next].level <= link.level
+    and if grid.is_open(link.cell) { links[next].level < link.level }
+}
+
+// If another cell is beside a link, the way to its level is no steeper than the link's own.
+spec fn is_no_steeper(grid: Grid, links: [Link], link: Link, other: Int, level: Int) -> Bool {
+  not grid.touches(link.cell, other)
+    or grid.slope(link.cell, other, link.level - level) <= slope_of(grid, links, link)
+}
+
+spec fn slope_of(grid: Grid, links: [Link], link: Link) -> Int {
+  next = link.next else return 0
+  below = links.get(next) else return 0
+  grid.slope(link.cell, below.cell, link.level - below.level)
 }
 
 // A cell is dry, or else it's in a lake that's level with its way out and has no lower way out.

@@ -34,6 +34,7 @@ type Flood {
       and @spots[link.cell].level == link.level
   }
   claim every at, link in @links { drains(@grid, @links, at, link) }
+  claim every link in @links { is_steepest(@grid, @links, @spots, link) }
   claim every at in @shore.items() { at < @links.size and @links[at].level == @sea }
   // The sea has nowhere left to spread, except from the shore.
   claim every cell, spot in @spots {
@@ -69,6 +70,7 @@ fn Flood.prefetch_around(self, cell: Int) {
 fn Flood.add(edit self, link: Link, is_shore: Bool) {
   proved require link.cell < @spots.size and @spots[link.cell].position == unlinked
   proved require link.level == @sea and drains(@grid, @links, @links.size, link)
+  proved require is_steepest(@grid, @links, @spots, link)
   proved require @spots[link.cell].level == @sea
     or (@spots[link.cell].level < @sea and link.next is some(next) and @links[next].level == @sea)
   proved require is_shore or every other, beside in @spots {
@@ -114,6 +116,16 @@ fn Flood.link_downhill(edit self, cell: u32) {
       }
     }
 
+    invariant if link.next is some(next) {
+      drains(@grid, @links, @links.size, link) and steepest_drop == @sea - @links[next].level
+    }
+
+    invariant every seen in 0..turn {
+      other = around[seen].cell
+      @spots[other].position == unlinked
+        or is_no_steeper(@grid, @links, link, other, @spots[other].level)
+    }
+
     spot = @spots[neighbor.cell]
     drop = Int(@sea) - spot.level
     if spot.position != unlinked and drop * link.run > steepest_drop * neighbor.run {
@@ -128,12 +140,16 @@ fn Flood.link_downhill(edit self, cell: u32) {
 
 // Links the flats and hollows that can be reached from the shore, nearest first.
 fn Flood.spread(edit self) {
+  proved require @has_no_slope_left()
   claim @spread_from(old self) and @shore.items().size == 0
 
   while @shore.first() is some(at) {
+    invariant @has_no_slope_left()
+
     around = @grid.around(@links[at].cell)
     spec before = self
     for turn, neighbor in around {
+      invariant @has_no_slope_left()
       invariant @spread_from(before)
         and before.links.is_prefix_of(@links)
         and before.shore.items().is_prefix_of(@shore.items())
@@ -143,6 +159,7 @@ fn Flood.spread(edit self) {
 
       spot = @spots[neighbor.cell]
       if spot.position == unlinked and spot.level <= @sea {
+        proof has_no_way_down(self, neighbor.cell)
         @add(
           Link { cell: u32(neighbor.cell), level: @sea, next: at, run: neighbor.run },
           is_shore: true,
@@ -159,6 +176,7 @@ fn Flood.spread(edit self) {
 // point, even if its rim is equally low in several places.
 fn Flood.fill_hollow(edit self) {
   proved require @links.size > 0 and @links[@links.size - 1].level == @sea
+  proved require @has_no_slope_left()
   claim @spread_from(old self)
   claim (old @links).is_prefix_of(@links) and (old @shore.items()).is_prefix_of(@shore.items())
 
@@ -218,6 +236,26 @@ spec fn is_enclosed(grid: Grid, spots: [Spot], cell: Int) -> Bool {
 spec fn Flood.is_accounted_for(self, cell: Int) -> Bool {
   spot = @spots.get(cell) else return false
   spot.position != unlinked or (spot.level <= @sea and is_enclosed(@grid, @spots, cell))
+}
+
+// Each cell that the sea has risen to is accounted for, so any that isn't linked has no way down.
+spec fn Flood.has_no_slope_left(self) -> Bool {
+  every cell, spot in @spots { spot.level > @sea or @is_accounted_for(cell) }
+}
+
+// No linked neighbor offers a steeper way down than the one that this link takes.
+spec fn is_steepest(grid: Grid, links: [Link], spots: [Spot], link: Link) -> Bool {
+  every other, beside in spots {
+    beside.position == unlinked or is_no_steeper(grid, links, link, other, beside.level)
+  }
+}
+
+// A linked cell beside a flat or a hollow is on the shore, so it's level with the sea.
+proof fn has_no_way_down(flood: Flood, cell: Int) {
+  require flood.is_accounted_for(cell) and flood.spots[cell].position == unlinked
+  claim every other, beside in flood.spots {
+    if beside.position != unlinked and flood.grid.touches(cell, other) { beside.level == flood.sea }
+  }
 }
 
 // With every cell accounted for and no shore left, the sea covers the whole map, since it covers

@@ -43,6 +43,22 @@ pub spec fn Grid.touches(self, a: Int, b: Int) -> Bool {
     and -1 <= a / @width - b / @width <= 1
 }
 
+// Whether two cells are in the same row or column.
+pub spec fn Grid.are_in_line(self, a: Int, b: Int) -> Bool {
+  opaque
+  a % @width == b % @width or a / @width == b / @width
+}
+
+// The Run between two cells that touch.
+pub spec fn Grid.run(self, a: Int, b: Int) -> Int {
+  if @are_in_line(a, b) { 10 } else { 14 }
+}
+
+// How steep a drop between two cells that touch is, as the height that it would lose in 14 cells.
+pub spec fn Grid.slope(self, a: Int, b: Int, drop: Int) -> Int {
+  if @are_in_line(a, b) { 14 * drop } else { 10 * drop }
+}
+
 pub data Neighbor { cell: Int, run: Run }
 
 // The eight cells around this one, with the cell itself in place of any that's off the map. Where
@@ -51,6 +67,10 @@ pub inline fn Grid.around(self, cell: Int) -> [Neighbor; 8] {
   proved require 0 <= cell < @size()
   claim every neighbor in result {
     0 <= neighbor.cell < @size() and (neighbor.cell == cell or @touches(cell, neighbor.cell))
+  }
+
+  claim every neighbor in result {
+    neighbor.cell == cell or neighbor.run == @run(cell, neighbor.cell)
   }
 
   claim every other in 0..@size() {

@@ -24,8 +24,23 @@ internal fn Waters.of(grid: Grid, cells: [Ground]) -> Waters {
 
 internal spec fn Waters.grid(self) -> Grid { @drainage.grid }
 
+spec fn Waters.slope(self, from: Int, to: Int) -> Int {
+  require 0 <= from < @grid().size() and 0 <= to < @grid().size()
+
+  @grid().slope(from, to, @level(from) - @level(to))
+}
+
 // The neighbor that a cell's water runs to, or none if the water leaves the map there.
 pub fn Waters.downstream(self, cell: Int) -> Int? {
+  // Water takes the steepest way down, and leaves an open edge just where there's no way down.
+  claim every other in 0..@grid().size() {
+    if @grid().touches(cell, other) {
+      @slope(cell, other) <= if result is some(next) { @slope(cell, next) } else { 0 }
+    }
+  }
+
+  claim if result is some(next) and @grid().is_open(cell) { @level(next) < @level(cell) }
+
   next = try @drainage.links[@drainage.positions[cell]].next
   Int(@drainage.links[next].cell)
 }
