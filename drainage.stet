@@ -1,5 +1,5 @@
 // The way that water takes from every cell to an outlet.
-part flood
+part catchment, flood
 
 import ./grid as grids { Grid, Run, max_cells }
 import ./ground { Ground }
@@ -124,10 +124,25 @@ fn by_height(cells: [Ground]) -> List<(i32, u32)> {
   entries
 }
 
+// The rain that falls on each link's cell.
+pub spec fn Drainage.rains(self, cells: [Ground]) -> [Int] {
+  @links.map(link => if link.cell < cells.size { Int(cells[link.cell].rain) } else { 0 })
+}
+
 // The rain that passes through each link, including its own.
 pub fn Drainage.flows(self, cells: [Ground]) -> List<Int> {
+  proved require cells.size == @grid.size()
+  claim result.size == @links.size
+  claim every at, flow in result { flow == @gathers(@rains(cells), at) }
+
+  spec rains = @rains(cells)
+  proof starts_with_its_own(self, rains)
   var flows = @links.map(link => Int(cells[link.cell].rain))
   for at, link in reverse @links {
+    invariant flows.size == @links.size
+    invariant every to, flow in flows { flow == @has_gathered(rains, to, at) }
+
+    proof hands_on(self, rains, at)
     if link.next is some(next) { flows[next] += flows[at] }
   }
 

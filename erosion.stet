@@ -114,5 +114,7 @@ pub fn Terrain.waters(self) -> Waters {
         })
   }
 
+  claim every cell in 0..@cells.size { result.flow(cell) == result.rain_through(cell, @cells) }
+
   Waters.of(@grid, @cells)
 }

@@ -16,6 +16,7 @@ pub type Waters {
 internal fn Waters.of(grid: Grid, cells: [Ground]) -> Waters {
   claim identical(result.grid(), grid)
   claim every cell, ground in cells { result.drainage.is_filled_right(cell, ground.height) }
+  claim every cell in 0..cells.size { result.flow(cell) == result.rain_through(cell, cells) }
 
   drainage = Drainage.of(grid, cells)
   depths = drainage.links.map(link => u32(Int(link.level) - cells[link.cell].height))
@@ -23,6 +24,12 @@ internal fn Waters.of(grid: Grid, cells: [Ground]) -> Waters {
 }
 
 internal spec fn Waters.grid(self) -> Grid { @drainage.grid }
+
+// The total of the rain on every cell whose water reaches this one, each counted once.
+internal spec fn Waters.rain_through(self, cell: Int, cells: [Ground]) -> Int {
+  at = @drainage.positions.get(cell) else return 0
+  @drainage.gathers(@drainage.rains(cells), at)
+}
 
 spec fn Waters.slope(self, from: Int, to: Int) -> Int {
   require 0 <= from < @grid().size() and 0 <= to < @grid().size()
@@ -67,6 +74,11 @@ pub fn Waters.route(self, cell: Int) -> List<Int> {
     every earlier in 0..step { result[earlier] != result[step] }
   }
 
+  // It has just the cells that the claims about flows and rivers say this one's water reaches.
+  claim every other, at in @drainage.positions {
+    result.has(other) == @drainage.reaches(@drainage.positions[cell], at)
+  }
+
   var route: List<Int> = [cell], here = cell
   while @downstream(here) is some(next) {
     decreases @drainage.positions[here]
@@ -76,6 +88,11 @@ pub fn Waters.route(self, cell: Int) -> List<Int> {
     invariant every passed in route {
       0 <= passed < @drainage.positions.size
         and @drainage.positions[passed] >= @drainage.positions[here]
+    }
+
+    invariant every other, at in @drainage.positions {
+      @drainage.reaches(@drainage.positions[cell], at)
+        == (route.has(other) or @drainage.reaches(@drainage.positions[here], at))
     }
 
     route.push(next)
