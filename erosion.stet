@@ -115,6 +115,7 @@ pub fn Terrain.waters(self) -> Waters {
   }
 
   claim every cell in 0..@cells.size { result.flow(cell) == result.rain_through(cell, @cells) }
+  claim every cell, height in @heights() { result.depth(cell) == result.level(cell) - height }
 
   Waters.of(@grid, @cells)
 }

@@ -3,7 +3,7 @@ import ./drainage { Drainage }
 import ./grid { Grid }
 import ./ground { Ground }
 import ./regions { Basin, Lake }
-import ./rivers { Stretch, find_rivers }
+import ./rivers { Stretch, find_rivers, springs_of }
 
 // Where the water lies and runs at one moment. It doesn't change as its terrain goes on aging.
 // A method that takes a cell's number requires it to be on the map.
@@ -12,11 +12,13 @@ pub type Waters {
   flows: List<Int>,  // These two are in the order of the drainage's links.
   depths: List<u32>,
 }
+  claim @flows.size == @drainage.links.size and @depths.size == @flows.size
 
 internal fn Waters.of(grid: Grid, cells: [Ground]) -> Waters {
   claim identical(result.grid(), grid)
   claim every cell, ground in cells { result.drainage.is_filled_right(cell, ground.height) }
   claim every cell in 0..cells.size { result.flow(cell) == result.rain_through(cell, cells) }
+  claim every cell, ground in cells { result.depth(cell) == result.level(cell) - ground.height }
 
   drainage = Drainage.of(grid, cells)
   depths = drainage.links.map(link => u32(Int(link.level) - cells[link.cell].height))
@@ -29,6 +31,17 @@ internal spec fn Waters.grid(self) -> Grid { @drainage.grid }
 internal spec fn Waters.rain_through(self, cell: Int, cells: [Ground]) -> Int {
   at = @drainage.positions.get(cell) else return 0
   @drainage.gathers(@drainage.rains(cells), at)
+}
+
+// The number of cells where a stream rises whose water reaches this one.
+spec fn Waters.streams_through(self, cell: Int, min_flow: Int) -> Int {
+  at = @drainage.positions.get(cell) else return 0
+  @drainage.gathers(springs_of(@drainage, @flows, @depths, min_flow), at)
+}
+
+internal spec fn Waters.depth(self, cell: Int) -> Int {
+  at = @drainage.positions.get(cell) else return 0
+  @depths[at]
 }
 
 spec fn Waters.slope(self, from: Int, to: Int) -> Int {
@@ -117,5 +130,12 @@ pub fn Waters.basins(self) -> List<Basin> { regions.find_basins(@drainage.links)
 // The river network, from the stretch that the most streams feed, so each stretch comes after the
 // one that it joins. A stream rises on dry ground where the flow reaches `min_flow`.
 pub fn Waters.rivers(self, min_flow: Int) -> List<Stretch> {
-  find_rivers(@drainage.links, @flows, @depths, min_flow)
+  // All along a stretch, its `sources` counts every stream that passes, once.
+  claim every stretch in result {
+    every cell in stretch.cells { stretch.sources == @streams_through(cell, min_flow) > 0 }
+  }
+
+  claim every rank in 1..result.size { result[rank - 1].sources >= result[rank].sources }
+
+  find_rivers(@drainage, @flows, @depths, min_flow)
 }
