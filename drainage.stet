@@ -55,6 +55,12 @@ spec fn slope_of(grid: Grid, links: [Link], link: Link) -> Int {
   grid.slope(link.cell, below.cell, link.level - below.level)
 }
 
+// The cell that this one's water runs to.
+pub spec fn Drainage.below(self, cell: Int) -> Int? {
+  next = try @links[try @positions.get(cell)].next
+  Int(@links[next].cell)
+}
+
 // A cell is dry, or else it's in a lake that's level with its way out and has no lower way out.
 pub spec fn Drainage.is_filled_right(self, cell: Int, height: Int) -> Bool {
   position = @positions.get(cell) else return false

@@ -1,5 +1,5 @@
 // Traces the river network, and ranks its stretches.
-import ./drainage { Drainage, hands_on, reaches_one_further, starts_with_its_own }
+import ./drainage { Drainage, Link, hands_on, reaches_one_further, starts_with_its_own }
 
 // A piece of river that no tributary joins along the way. It begins at a source or a confluence,
 // and ends just above the next confluence, or at an outlet.
@@ -21,6 +21,9 @@ fn Inflow.add(edit self, river: Inflow) {
   @highest_order = max(@highest_order, river.order)
 }
 
+// A stretch begins wherever there's a river that isn't just one river carrying on.
+fn Inflow.is_head(self) -> Bool { @sources > 0 and @rivers != 1 }
+
 // A link is out of any lake, and has enough water for a stream.
 spec fn can_rise(flows: [Int], depths: [u32], min_flow: Int, at: Int) -> Bool {
   flows.get(at) is some(flow) and flow >= min_flow and depths.get(at) == 0
@@ -37,6 +40,28 @@ spec fn rises(drainage: Drainage, flows: [Int], depths: [u32], min_flow: Int, at
 pub spec fn springs_of(drainage: Drainage, flows: [Int], depths: [u32], min_flow: Int) -> [Int] {
   range_list(0, drainage.links.size)
     .map(at => if rises(drainage, flows, depths, min_flow, at) { 1 } else { 0 })
+}
+
+// A stretch's cells follow the water, which then leaves the map or begins the stretch that it
+// joins.
+pub spec fn is_joined_up(drainage: Drainage, network: [Stretch], stretch: Stretch) -> Bool {
+  last = stretch.cells.last() else return false
+  follows_the_water(drainage, stretch.cells)
+    and if drainage.below(last) is some(next) {
+      stretch.joins is some(rank)
+        and network.get(rank) is some(joined)
+        and joined.cells.first() == next
+    } else {
+      stretch.joins is none
+    }
+}
+
+pub spec fn covers(network: [Stretch], cell: Int) -> Bool {
+  any stretch in network { stretch.cells.has(cell) }
+}
+
+spec fn follows_the_water(drainage: Drainage, cells: [Int]) -> Bool {
+  every step in 1..cells.size { drainage.below(cells[step - 1]) == cells[step] }
 }
 
 // `flows` and `depths` are in the order of the links.
@@ -56,19 +81,30 @@ pub fn find_rivers(
   }
 
   claim every rank in 1..result.size { result[rank - 1].sources >= result[rank].sources }
-
-  links = drainage.links
-  inflows = add_up_inflows(drainage, flows, depths, min_flow)
-
-  // A stretch begins wherever there's a river that isn't just one river carrying on.
-  var heads = List<Int>()
-  for at, inflow in inflows {
-    if inflow.sources > 0 and inflow.rivers != 1 { heads.push(at) }
+  claim every stretch in result { is_joined_up(drainage, result, stretch) }
+  claim every at, link in drainage.links {
+    if drainage.gathers(springs, at) > 0 { covers(result, link.cell) }
   }
 
-  heads.sort_by(at => (-Int(inflows[at].sources), links[at].cell))
+  inflows = add_up_inflows(drainage, flows, depths, min_flow)
+  heads = rank_heads(drainage.links, inflows)
   ranks = Map.of_pairs(List.filled_by(heads.size, rank => (heads[rank], rank)))
-  heads.map(head => follow(drainage, flows, inflows, ranks, head))
+  network = heads.map(head => follow(drainage, flows, inflows, ranks, head))
+
+  prove every head, rank in ranks { 0 <= rank < heads.size and heads[rank] == head }
+  prove every rank, head in heads {
+    network[rank].cells.size > 0 and network[rank].cells[0] == drainage.links[head].cell
+  }
+
+  prove every stretch in network { is_joined_up(drainage, network, stretch) }
+  prove every head in heads { covers(network, drainage.links[head].cell) }
+  prove every at, link in drainage.links {
+    if inflows[at].sources > 0 { covers(network, link.cell) }
+  } by {
+    is_in_a_stretch(drainage, inflows, network, at)
+  }
+
+  network
 }
 
 // A river carries on across a lake, but never rises in one.
@@ -76,12 +112,12 @@ fn add_up_inflows(drainage: Drainage, flows: [Int], depths: [u32], min_flow: Int
   proved require flows.size == drainage.links.size and depths.size == flows.size
   spec springs = springs_of(drainage, flows, depths, min_flow)
   claim every at, inflow in result { inflow.sources == drainage.gathers(springs, at) }
-  claim are_handed_on(drainage, result, 0)
+  claim are_handed_on(drainage, result, 0) and are_fed(drainage, result, 0)
 
   proof starts_with_its_own(drainage, springs)
   var inflows = List.filled(drainage.links.size, Inflow {})
   for at, link in reverse drainage.links {
-    invariant are_handed_on(drainage, inflows, at)
+    invariant are_handed_on(drainage, inflows, at) and are_fed(drainage, inflows, at)
     invariant every to, inflow in inflows {
       inflow.sources + (if to < at { springs[to] } else { 0 })
         == drainage.has_gathered(springs, to, at)
@@ -135,6 +171,45 @@ spec fn are_handed_on(drainage: Drainage, inflows: [Inflow], done: Int) -> Bool 
   }
 }
 
+// A link only counts a river if one runs into it, from position `done` or later.
+spec fn are_fed(drainage: Drainage, inflows: [Inflow], done: Int) -> Bool {
+  every at, inflow in inflows {
+    inflow.rivers == 0 or any above, river in inflows {
+      above >= done and drainage.runs_to(above, at) and river.sources > 0
+    }
+  }
+}
+
+// A stretch doesn't end while its river carries on alone.
+spec fn is_whole(drainage: Drainage, inflows: [Inflow], stretch: Stretch) -> Bool {
+  inflows.size == drainage.links.size and every link in drainage.links {
+    if stretch.cells.has(link.cell) and link.next is some(next) and inflows[next].rivers == 1 {
+      stretch.cells.has(drainage.links[next].cell)
+    }
+  }
+}
+
+// The position of each stretch's first link, from the one with the most sources.
+fn rank_heads(links: [Link], inflows: [Inflow]) -> List<Int> {
+  proved require inflows.size == links.size
+  claim every head in result { 0 <= head < inflows.size and inflows[head].is_head() }
+  claim every at, inflow in inflows {
+    if inflow.is_head() { result.has(at) }
+  }
+
+  claim every rank in 1..result.size {
+    inflows[result[rank - 1]].sources >= inflows[result[rank]].sources
+  }
+
+  var heads = List<Int>()
+  for at, inflow in inflows {
+    if inflow.is_head() { heads.push(at) }
+  }
+
+  heads.sort_by(at => (-Int(inflows[at].sources), links[at].cell))
+  heads
+}
+
 // Follows a river from a source or a confluence to the end of its stretch.
 fn follow(
   drainage: Drainage,
@@ -146,6 +221,14 @@ fn follow(
   proved require are_handed_on(drainage, inflows, 0)
   proved require 0 <= head < inflows.size and inflows[head].sources > 0
   claim result.sources == inflows[head].sources
+  claim result.cells.size > 0 and result.cells[0] == drainage.links[head].cell
+  claim follows_the_water(drainage, result.cells) and is_whole(drainage, inflows, result)
+  claim if drainage.below(result.cells[result.cells.size - 1]) is some(next) {
+    result.joins is some(rank) and ranks.get(drainage.positions[next]) == rank
+  } else {
+    result.joins is none
+  }
+
   claim every cell in result.cells {
     drainage.positions.get(cell) is some(at) and inflows[at].sources == result.sources
   }
@@ -154,6 +237,10 @@ fn follow(
   var cells: List<Int> = [links[head].cell], last = head
   while links[last].next is some(next) and inflows[next].rivers == 1 {
     invariant 0 <= last < inflows.size and inflows[last].sources == inflows[head].sources
+    invariant cells.size > 0
+      and cells[0] == links[head].cell
+      and cells[cells.size - 1] == links[last].cell
+    invariant follows_the_water(drainage, cells)
 
     cells.push(links[next].cell)
     last = next
@@ -166,5 +253,25 @@ fn follow(
     sources,
     order,
     flow: flows[last],
+  }
+}
+
+// Going up a river that carries on alone leads to the head of a stretch, which comes back down it.
+proof fn is_in_a_stretch(drainage: Drainage, inflows: [Inflow], network: [Stretch], at: Int) {
+  require 0 <= at < inflows.size
+    and inflows.size == drainage.links.size
+    and are_fed(drainage, inflows, 0)
+  require every stretch in network { is_whole(drainage, inflows, stretch) }
+  require every head, link in drainage.links {
+    if inflows[head].is_head() { covers(network, link.cell) }
+  }
+
+  decreases inflows.size - at
+  claim if inflows[at].sources > 0 { covers(network, drainage.links[at].cell) }
+
+  prove every above in at + 1..inflows.size {
+    if inflows[above].sources > 0 { covers(network, drainage.links[above].cell) }
+  } by {
+    is_in_a_stretch(drainage, inflows, network, above)
   }
 }

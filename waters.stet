@@ -3,7 +3,7 @@ import ./drainage { Drainage }
 import ./grid { Grid }
 import ./ground { Ground }
 import ./regions { Basin, Lake }
-import ./rivers { Stretch, find_rivers, springs_of }
+import ./rivers { Stretch, covers, find_rivers, is_joined_up, springs_of }
 
 // Where the water lies and runs at one moment. It doesn't change as its terrain goes on aging.
 // A method that takes a cell's number requires it to be on the map.
@@ -136,6 +136,13 @@ pub fn Waters.rivers(self, min_flow: Int) -> List<Stretch> {
   }
 
   claim every rank in 1..result.size { result[rank - 1].sources >= result[rank].sources }
+
+  // No part of a stream is left out, and each stretch runs into the one that it says it joins.
+  claim every cell in 0..@grid().size() {
+    if @streams_through(cell, min_flow) > 0 { covers(result, cell) }
+  }
+
+  claim every stretch in result { is_joined_up(@drainage, result, stretch) }
 
   find_rivers(@drainage, @flows, @depths, min_flow)
 }
