@@ -4,6 +4,11 @@ part of drainage
 // Whether the water at one position comes to another, or is there already.
 pub spec fn Drainage.reaches(self, from: Int, to: Int) -> Bool { @has_reached(from, to, 0) }
 
+// The same for two cells, by their numbers.
+pub spec fn Drainage.drains_through(self, cell: Int, other: Int) -> Bool {
+  @positions.get(cell) is some(from) and @positions.get(other) is some(to) and @reaches(from, to)
+}
+
 // The total of the amounts, one for each link, at and upstream of a position.
 pub spec fn Drainage.gathers(self, amounts: [Int], to: Int) -> Int { @has_gathered(amounts, to, 0) }
 

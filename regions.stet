@@ -1,5 +1,5 @@
 // Gathers a map's cells into lakes and drainage basins.
-import ./drainage { Link }
+import ./drainage { Drainage, Link }
 
 // A hollow that's full to its spill point. Its cells touch at least at a corner.
 pub data Lake {
@@ -38,9 +38,33 @@ pub fn find_lakes(links: [Link], depths: [u32]) -> List<Lake> {
   lakes
 }
 
-pub fn find_basins(links: [Link]) -> List<Basin> {
-  var basins = List<Basin>(), basin_of_cell = List.filled(links.size, 0)
-  for link in links {
+// A basin's water leaves the map at its outlet, and all of its cells drain there.
+pub spec fn is_basin(drainage: Drainage, basin: Basin) -> Bool {
+  drainage.below(basin.outlet) is none
+    and every cell in basin.cells { drainage.drains_through(cell, basin.outlet) }
+}
+
+pub fn find_basins(drainage: Drainage) -> List<Basin> {
+  claim every basin in result { is_basin(drainage, basin) }
+  claim result.all_distinct(basin => basin.outlet)
+  claim every cell in 0..drainage.grid.size() {
+    any basin in result { basin.cells.has(cell) }
+  }
+
+  links = drainage.links
+  var basins = List<Basin>(), basin_of_cell = List.filled(drainage.grid.size(), 0)
+  for at, link in links {
+    invariant basins.all_distinct(basin => basin.outlet)
+    invariant every basin in basins {
+      is_basin(drainage, basin) and drainage.positions.get(basin.outlet) is some(seen) and seen < at
+    }
+
+    invariant every cell, basin in basin_of_cell {
+      if drainage.positions[cell] < at {
+        0 <= basin < basins.size and drainage.drains_through(cell, basins[basin].outlet)
+      }
+    }
+
     if link.next is some(next) {
       basin_of_cell[link.cell] = basin_of_cell[links[next].cell]
     } else {
@@ -49,7 +73,17 @@ pub fn find_basins(links: [Link]) -> List<Basin> {
     }
   }
 
-  for cell, basin in basin_of_cell { basins[basin].cells.push(cell) }
+  spec empty = basins
+  for cell, basin in basin_of_cell {
+    invariant basins.size == empty.size and every at, each_basin in basins {
+      each_basin.outlet == empty[at].outlet and is_basin(drainage, each_basin)
+    }
+
+    invariant every done in 0..cell { basins[basin_of_cell[done]].cells.has(done) }
+
+    basins[basin].cells.push(cell)
+  }
+
   basins.sort_by(basin => (-basin.cells.size, basin.outlet))
   basins
 }

@@ -60,6 +60,7 @@ pub fn Waters.downstream(self, cell: Int) -> Int? {
   }
 
   claim if result is some(next) and @grid().is_open(cell) { @level(next) < @level(cell) }
+  claim result == @drainage.below(cell)
 
   next = try @drainage.links[@drainage.positions[cell]].next
   Int(@drainage.links[next].cell)
@@ -87,9 +88,9 @@ pub fn Waters.route(self, cell: Int) -> List<Int> {
     every earlier in 0..step { result[earlier] != result[step] }
   }
 
-  // It has just the cells that the claims about flows and rivers say this one's water reaches.
-  claim every other, at in @drainage.positions {
-    result.has(other) == @drainage.reaches(@drainage.positions[cell], at)
+  // This ties the claims about flows, rivers, lakes and basins to the routes that a user sees.
+  claim every other in 0..@grid().size() {
+    result.has(other) == @drainage.drains_through(cell, other)
   }
 
   var route: List<Int> = [cell], here = cell
@@ -125,7 +126,15 @@ pub fn Waters.flow(self, cell: Int) -> Int { @flows[@drainage.positions[cell]] }
 pub fn Waters.lakes(self) -> List<Lake> { regions.find_lakes(@drainage.links, @depths) }
 
 // Every drainage basin, from the one with the most cells. Each cell is in exactly one.
-pub fn Waters.basins(self) -> List<Basin> { regions.find_basins(@drainage.links) }
+pub fn Waters.basins(self) -> List<Basin> {
+  claim every basin in result { regions.is_basin(@drainage, basin) }
+  claim result.all_distinct(basin => basin.outlet)
+  claim every cell in 0..@grid().size() {
+    any basin in result { basin.cells.has(cell) }
+  }
+
+  regions.find_basins(@drainage)
+}
 
 // The river network, from the stretch that the most streams feed, so each stretch comes after the
 // one that it joins. A stream rises on dry ground where the flow reaches `min_flow`.
