@@ -1,5 +1,5 @@
 // Gathers a map's cells into lakes and drainage basins.
-import ./drainage { Drainage, Link }
+import ./drainage { Drainage }
 
 // A hollow that's full to its spill point. Its cells touch at least at a corner.
 pub data Lake {
@@ -15,10 +15,55 @@ pub data Basin {
   cells: List<Int>,  // In order of their numbers, and including the outlet.
 }
 
-// `depths` has the depth of water over each link.
-pub fn find_lakes(links: [Link], depths: [u32]) -> List<Lake> {
+pub spec fn depth_of(drainage: Drainage, depths: [u32], cell: Int) -> Int {
+  at = drainage.positions.get(cell) else return 0
+  depths.get(at) else 0
+}
+
+// A lake's cells are under water at its level, and drain over its spill point, which is dry ground
+// at that level.
+pub spec fn is_lake(drainage: Drainage, depths: [u32], lake: Lake) -> Bool {
+  lake.cells.size > 0
+    and lake.volume == lake.cells.sum(cell => depth_of(drainage, depths, cell))
+    and depth_of(drainage, depths, lake.spill) == 0
+    and has_level(drainage, lake.spill, lake.level)
+    and every cell in lake.cells {
+      depth_of(drainage, depths, cell) > 0
+        and has_level(drainage, cell, lake.level)
+        and drainage.drains_through(cell, lake.spill)
+    }
+}
+
+spec fn has_level(drainage: Drainage, cell: Int, level: Int) -> Bool {
+  drainage.positions.get(cell) is some(at) and drainage.links[at].level == level
+}
+
+// There's a depth for each link, and water only stands where it's level with its way out.
+pub spec fn are_depths(drainage: Drainage, depths: [u32]) -> Bool {
+  depths.size == drainage.links.size and every at, link in drainage.links {
+    depths[at] == 0 or (link.next is some(next) and drainage.links[next].level == link.level)
+  }
+}
+
+pub fn find_lakes(drainage: Drainage, depths: [u32]) -> List<Lake> {
+  proved require are_depths(drainage, depths)
+  claim every lake in result { is_lake(drainage, depths, lake) }
+  claim every at, link in drainage.links {
+    if depths[at] > 0 {
+      any lake in result { lake.cells.has(link.cell) }
+    }
+  }
+
+  links = drainage.links
   var lakes = List<Lake>(), lake_of = List.filled(links.size, 0)
   for at, link in links {
+    invariant every lake in lakes { is_lake(drainage, depths, lake) }
+    invariant every done in 0..at {
+      if depths[done] > 0 {
+        0 <= lake_of[done] < lakes.size and lakes[lake_of[done]].cells.has(links[done].cell)
+      }
+    }
+
     if depths[at] == 0 { continue }
     next = link.next else panic("an outlet is never under water")
     if depths[next] == 0 {

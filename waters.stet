@@ -12,7 +12,7 @@ pub type Waters {
   flows: List<Int>,  // These two are in the order of the drainage's links.
   depths: List<u32>,
 }
-  claim @flows.size == @drainage.links.size and @depths.size == @flows.size
+  claim @flows.size == @drainage.links.size and regions.are_depths(@drainage, @depths)
 
 internal fn Waters.of(grid: Grid, cells: [Ground]) -> Waters {
   claim identical(result.grid(), grid)
@@ -39,10 +39,7 @@ spec fn Waters.streams_through(self, cell: Int, min_flow: Int) -> Int {
   @drainage.gathers(springs_of(@drainage, @flows, @depths, min_flow), at)
 }
 
-internal spec fn Waters.depth(self, cell: Int) -> Int {
-  at = @drainage.positions.get(cell) else return 0
-  @depths[at]
-}
+internal spec fn Waters.depth(self, cell: Int) -> Int { regions.depth_of(@drainage, @depths, cell) }
 
 spec fn Waters.slope(self, from: Int, to: Int) -> Int {
   require 0 <= from < @grid().size() and 0 <= to < @grid().size()
@@ -123,7 +120,16 @@ pub fn Waters.level(self, cell: Int) -> Int { @drainage.links[@drainage.position
 pub fn Waters.flow(self, cell: Int) -> Int { @flows[@drainage.positions[cell]] }
 
 // Every lake, from the one that holds the most water. A hollow counts even if no rain falls on it.
-pub fn Waters.lakes(self) -> List<Lake> { regions.find_lakes(@drainage.links, @depths) }
+pub fn Waters.lakes(self) -> List<Lake> {
+  claim every lake in result { regions.is_lake(@drainage, @depths, lake) }
+  claim every cell in 0..@grid().size() {
+    if @depth(cell) > 0 {
+      any lake in result { lake.cells.has(cell) }
+    }
+  }
+
+  regions.find_lakes(@drainage, @depths)
+}
 
 // Every drainage basin, from the one with the most cells. Each cell is in exactly one.
 pub fn Waters.basins(self) -> List<Basin> {
