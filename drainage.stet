@@ -23,7 +23,7 @@ pub type Drainage {
   pub readonly positions: List<u32>,  // Where each cell's link is.
 }
   // Every cell has exactly one link.
-  claim @positions.size == @grid.size()
+  claim @positions.size == @grid.size() and @links.size == @grid.size()
   claim every cell, at in @positions { at < @links.size and @links[at].cell == cell }
   claim every at, link in @links { link.cell < @positions.size and @positions[link.cell] == at }
   claim every at, link in @links { drains(@grid, @links, at, link) }
@@ -77,6 +77,8 @@ pub spec fn Drainage.is_filled_right(self, cell: Int, height: Int) -> Bool {
 
 pub fn Drainage.of(grid: Grid, cells: [Ground]) -> Drainage {
   require cells.size == grid.size()
+  claim terminates
+  claim never panics
   claim identical(result.grid, grid)
   claim every cell, ground in cells { result.is_filled_right(cell, ground.height) }
 
@@ -138,6 +140,7 @@ pub spec fn Drainage.rains(self, cells: [Ground]) -> [Int] {
 // The rain that passes through each link, including its own.
 pub fn Drainage.flows(self, cells: [Ground]) -> List<Int> {
   proved require cells.size == @grid.size()
+  claim never panics
   claim result.size == @links.size
   claim every at, flow in result { flow == @gathers(@rains(cells), at) }
 
@@ -149,6 +152,7 @@ pub fn Drainage.flows(self, cells: [Ground]) -> List<Int> {
     invariant every to, flow in flows { flow == @has_gathered(rains, to, at) }
 
     proof hands_on(self, rains, at)
+    proof gathers_at_most(self, rains, 65_535, at)
     if link.next is some(next) { flows[next] += flows[at] }
   }
 

@@ -35,6 +35,7 @@ pub type Terrain { grid: Grid, cells: List<Ground>, starting_ground: Int, carrie
     }
   }
   claim @carried_off >= 0
+  claim @cells.size == @grid.size()
   claim every method { identical(@grid, old @grid) }
 
 // Where the ground has gone since the terrain was made, in units of height on one cell.
@@ -45,6 +46,8 @@ pub data Ledger {
 }
 
 pub fn Terrain.new(survey: Survey) -> Terrain fails Problem {
+  claim terminates
+  claim never panics
   claim succeeds == surveys.is_sound(survey)
   claim if succeeds {
     result.grid.width == survey.width
@@ -99,6 +102,8 @@ pub fn Terrain.ledger(self) -> Ledger {
 
 // Works out the drainage of the ground as it is now.
 pub fn Terrain.waters(self) -> Waters {
+  claim terminates
+  claim never panics
   claim identical(result.grid(), @grid)
 
   // A cell is dry, or else it's in a lake that's level with its way out and has no lower way out.

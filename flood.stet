@@ -22,6 +22,7 @@ type Flood {
   shore: Deque<u32> = Deque(),
 }
   claim @spots.size == @grid.size() and @cells.size == @spots.size
+  claim @links.size + @spots.count(spot => spot.position == unlinked) == @spots.size
   claim every cell, spot in @spots {
     spot.position == unlinked
       or (spot.position < @links.size and @links[spot.position].cell == cell)
@@ -77,6 +78,7 @@ fn Flood.add(edit self, link: Link, is_shore: Bool) {
     if beside.position == unlinked and @grid.touches(link.cell, other) { beside.level > @sea }
   }
 
+  claim never panics
   claim @grid == old @grid
     and identical(@cells, old @cells)
     and @sea == old @sea
@@ -87,6 +89,7 @@ fn Flood.add(edit self, link: Link, is_shore: Bool) {
   })
 
   claim (old @shore.items()).is_prefix_of(@shore.items())
+  claim if is_shore { @work_left() == (old self).work_left() }
 
   position = Position(@links.size)
   @spots[link.cell] = Spot { level: link.level, position }
@@ -98,6 +101,7 @@ fn Flood.add(edit self, link: Link, is_shore: Bool) {
 // it's on a flat or in a hollow, and is left for `spread` to reach.
 fn Flood.link_downhill(edit self, cell: u32) {
   proved require cell < @spots.size and @spots[cell] == Spot { level: @sea, position: unlinked }
+  claim never panics
   claim @spread_from(old self) and @is_accounted_for(cell)
   claim every other in 0..@spots.size { other == cell or @spots[other] == (old @spots)[other] }
 
@@ -141,15 +145,18 @@ fn Flood.link_downhill(edit self, cell: u32) {
 // Links the flats and hollows that can be reached from the shore, nearest first.
 fn Flood.spread(edit self) {
   proved require @has_no_slope_left()
+  claim terminates
+  claim never panics
   claim @spread_from(old self) and @shore.items().size == 0
 
   while @shore.first() is some(at) {
+    decreases @work_left()
     invariant @has_no_slope_left()
 
     around = @grid.around(@links[at].cell)
     spec before = self
     for turn, neighbor in around {
-      invariant @has_no_slope_left()
+      invariant @has_no_slope_left() and @work_left() == before.work_left()
       invariant @spread_from(before)
         and before.links.is_prefix_of(@links)
         and before.shore.items().is_prefix_of(@shore.items())
@@ -177,22 +184,28 @@ fn Flood.spread(edit self) {
 fn Flood.fill_hollow(edit self) {
   proved require @links.size > 0 and @links[@links.size - 1].level == @sea
   proved require @has_no_slope_left()
-  claim @spread_from(old self)
+  claim terminates
+  claim never panics
+  claim @spread_from(old self) and @work_left() == (old self).work_left()
   claim (old @links).is_prefix_of(@links) and (old @shore.items()).is_prefix_of(@shore.items())
 
   // Going on from the deepest cell makes currents follow the lake's bed. The shortest way across
   // would lay its sediment in straight lines.
   var waiting = Heap<(i32, u32)>(), at = u32(@links.size - 1)
   loop {
+    decreases @spots.size - @links.size + waiting.items().size
     invariant every entry in waiting.items() {
       entry.1 < @links.size and @links[entry.1].level == @sea
     }
 
     invariant at < @links.size and @links[at].level == @sea
-    invariant @spread_from(old self)
+    invariant @spread_from(old self) and @work_left() == (old self).work_left()
 
     cell = @links[at].cell
+    spec followed = @links.size - waiting.items().size
     for neighbor in @grid.around(cell) {
+      invariant @links.size - waiting.items().size == followed
+
       spot = @spots[neighbor.cell]
       if spot.position == unlinked and spot.level < @sea {
         waiting.push((spot.level, u32(@links.size)), (a, b) => a < b)
@@ -222,6 +235,9 @@ spec fn Flood.spread_from(self, before: Flood) -> Bool {
           and @spots[cell].level == @sea)
     }
 }
+
+// Each cell that isn't linked yet comes to the shore at most once.
+spec fn Flood.work_left(self) -> Int { @spots.size - @links.size + @shore.items().size }
 
 // A cell is not on an open edge, and no linked neighbor is below its level.
 spec fn is_enclosed(grid: Grid, spots: [Spot], cell: Int) -> Bool {
