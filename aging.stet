@@ -1,7 +1,9 @@
 // One step of aging: slopes creep, the water cuts its bed, and it carries what it cut downstream.
 import ./drainage { Drainage, Link, lookahead }
-import ./grid { Grid }
-import ./ground { Current, Ground, Habits, Share, Span, keeps_fixed, total_height }
+import ./grid { Grid, max_cells }
+import ./ground {
+  Current, Ground, Habits, Share, Span, keeps_fixed, max_flow, max_total, total_height,
+}
 
 // The water over one link.
 data Water {
@@ -18,8 +20,23 @@ spec fn are_within(waters: [Water], span: Span) -> Bool {
   }
 }
 
+// Each link is for a cell of the map, has a flow, and comes after the link that it drains to.
+spec fn are_sound(links: [Link], flows: [Int], map_size: Int) -> Bool {
+  map_size <= max_cells
+    and links.size == map_size
+    and flows.size == map_size
+    and every at, link in links {
+      link.cell < map_size
+        and 0 <= flows[at] <= max_flow
+        and if link.next is some(next) { next < at }
+    }
+}
+
 // Runs one step's rain over the map, and returns how much ground it carried off.
 pub fn wear(edit cells: [Ground], grid: Grid, habits: Habits) -> Int {
+  proved require cells.size == grid.size()
+  claim terminates
+  claim never panics
   claim total_height(cells) + result == total_height(old cells) and result >= 0
   claim keeps_fixed(old cells, cells)
   claim every span: Span {
@@ -35,6 +52,8 @@ pub fn wear(edit cells: [Ground], grid: Grid, habits: Habits) -> Int {
 
 // Without this, every stream would cut a slot that's one cell wide.
 fn creep(edit cells: [Ground], width: Int, habits: Habits) {
+  proved require width > 0
+  claim never panics
   claim total_height(cells) == total_height(old cells)
   claim keeps_fixed(old cells, cells)
   claim every span: Span {
@@ -49,6 +68,8 @@ fn creep(edit cells: [Ground], width: Int, habits: Habits) {
 }
 
 fn creep_between(edit cells: [Ground], shares: [Share], first: Int, second: Int) {
+  proved require 0 <= first < second < cells.size and shares.size == cells.size
+  claim never panics
   claim total_height(cells) == total_height(old cells)
   claim keeps_fixed(old cells, cells)
   claim every span: Span {
@@ -67,6 +88,8 @@ fn creep_between(edit cells: [Ground], shares: [Share], first: Int, second: Int)
 // Going upstream lets a cell be cut toward where the next one is now, and lets a lake fall as its
 // spill point is cut. An outlet has nothing below it, so it only loses its sediment.
 fn cut_beds(edit cells: [Ground], links: [Link], flows: [Int], habits: Habits) -> List<Water> {
+  proved require are_sound(links, flows, cells.size)
+  claim never panics
   claim total_height(cells) + total_load(result) == total_height(old cells)
   claim keeps_fixed(old cells, cells) and result.size == links.size
   claim every water in result { water.load >= 0 }
@@ -96,10 +119,9 @@ fn carry_loads(
   habits: Habits,
 ) -> Int {
   proved require waters.size == links.size and every water in waters { water.load >= 0 }
-  proved require every at, link in links {
-    if link.next is some(next) { next < at }
-  }
-
+  proved require total_height(cells) + total_load(waters) <= max_total
+  proved require are_sound(links, flows, cells.size)
+  claim never panics
   claim total_height(cells) + result == total_height(old cells) + total_load(old waters)
   claim keeps_fixed(old cells, cells)
   claim result >= 0

@@ -2,7 +2,7 @@
 part catchment, flood
 
 import ./grid as grids { Grid, Run, max_cells }
-import ./ground { Ground }
+import ./ground { Ground, max_flow }
 
 // Cells in order of height are scattered over the map, so a pass in that order fetches each cell
 // from memory this many turns early.
@@ -141,7 +141,7 @@ pub spec fn Drainage.rains(self, cells: [Ground]) -> [Int] {
 pub fn Drainage.flows(self, cells: [Ground]) -> List<Int> {
   proved require cells.size == @grid.size()
   claim never panics
-  claim result.size == @links.size
+  claim result.size == @links.size and every flow in result { 0 <= flow <= max_flow }
   claim every at, flow in result { flow == @gathers(@rains(cells), at) }
 
   spec rains = @rains(cells)

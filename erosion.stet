@@ -5,7 +5,7 @@ pub module
 
 import ./aging
 import ./grid as grids { Grid }
-import ./ground as grounds { Ground, Span, keeps_fixed, total_height }
+import ./ground as grounds { Ground, Span, keeps_fixed, max_total, total_height }
 import ./regions
 import ./rivers
 import ./survey as surveys
@@ -35,7 +35,7 @@ pub type Terrain { grid: Grid, cells: List<Ground>, starting_ground: Int, carrie
     }
   }
   claim @carried_off >= 0
-  claim @cells.size == @grid.size()
+  claim @cells.size == @grid.size() and -max_total <= @starting_ground <= max_total
   claim every method { identical(@grid, old @grid) }
 
 // Where the ground has gone since the terrain was made, in units of height on one cell.
@@ -79,6 +79,9 @@ pub fn Terrain.new(survey: Survey) -> Terrain fails Problem {
 
 // Lets it rain for some steps. The drainage is worked out afresh for each.
 pub fn Terrain.age(edit self, steps: Size, habits: Habits = Habits {}) {
+  claim terminates
+  claim never panics
+
   for _ in 0..steps { @carried_off += aging.wear(edit @cells, @grid, habits) }
 }
 
@@ -89,6 +92,8 @@ pub fn Terrain.heights(self) -> List<Int> { @cells.map(cell => Int(cell.height))
 pub fn Terrain.sediment(self) -> List<Int> { @cells.map(cell => Int(cell.height) - cell.rock) }
 
 pub fn Terrain.ledger(self) -> Ledger {
+  claim terminates
+  claim never panics
   claim result.removed == result.deposited + result.carried_off
   claim result.deposited == @sediment().sum()
 

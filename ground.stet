@@ -1,5 +1,5 @@
 // The ground in one cell of the map, and how running water changes it.
-import ./grid { Run }
+import ./grid { Run, max_cells }
 
 // Wear is counted in small parts of a unit, so that slow wear isn't rounded away.
 const parts_per_unit = 1 << 24
@@ -20,7 +20,16 @@ pub data Ground {
   is_fixed: Bool = false,
 }
 
-pub spec fn total_height(cells: [Ground]) -> Int { cells.sum(cell => Int(cell.height)) }
+// The most that a whole map's heights can add up to, either side of 0, and the most that its rain
+// can.
+pub const max_total = max_cells << 31
+pub const max_flow = max_cells * 65_535
+
+pub spec fn total_height(cells: [Ground]) -> Int {
+  claim if cells.size <= max_cells { -max_total <= result <= max_total }
+
+  cells.sum(cell => Int(cell.height))
+}
 
 // The same cells are fixed in both, and those have the same heights.
 pub spec fn keeps_fixed(before: [Ground], after: [Ground]) -> Bool {
@@ -56,6 +65,8 @@ pub data Current {
 
 // Wears the ground down, at most to the water that it drains to, and returns how much came off.
 pub fn Ground.cut(edit self, current: Current, habits: Habits) -> Int {
+  proved require current.flow <= max_flow
+  claim never panics
   claim 0 <= result == old @height - @height and @height >= min(old @height, current.toward)
 
   drop = Int(@height) - current.toward
@@ -97,7 +108,9 @@ fn Ground.loosen(edit self, parts: Int) -> Int {
 // Drops the part of a load that the current can't carry, and returns how much that was. The ground
 // isn't raised above `ceiling`.
 pub fn Ground.settle(edit self, load: Int, current: Current, ceiling: i32, habits: Habits) -> Int {
-  claim if load >= 0 { 0 <= result <= load }
+  proved require load >= 0
+  claim never panics
+  claim 0 <= result <= load
 
   if @is_fixed or load == 0 or @height >= ceiling { return 0 }
 
