@@ -2,7 +2,7 @@
 import ./drainage { Drainage, Link, lookahead }
 import ./grid { Grid, max_cells }
 import ./ground {
-  Current, Ground, Habits, Share, Span, keeps_fixed, max_flow, max_total, total_height,
+  Current, Ground, Habits, Share, Span, keeps_fixed, max_flow, max_total, only_wears, total_height,
 }
 
 // The water over one link.
@@ -38,7 +38,7 @@ pub fn wear(edit cells: [Ground], grid: Grid, habits: Habits) -> Int {
   claim terminates
   claim never panics
   claim total_height(cells) + result == total_height(old cells) and result >= 0
-  claim keeps_fixed(old cells, cells)
+  claim keeps_fixed(old cells, cells) and only_wears(old cells, cells)
   claim every span: Span {
     if span.holds(old cells) { span.holds(cells) }
   }
@@ -55,7 +55,7 @@ fn creep(edit cells: [Ground], width: Int, habits: Habits) {
   proved require width > 0
   claim never panics
   claim total_height(cells) == total_height(old cells)
-  claim keeps_fixed(old cells, cells)
+  claim keeps_fixed(old cells, cells) and only_wears(old cells, cells)
   claim every span: Span {
     if span.holds(old cells) { span.holds(cells) }
   }
@@ -71,7 +71,7 @@ fn creep_between(edit cells: [Ground], shares: [Share], first: Int, second: Int)
   proved require 0 <= first < second < cells.size and shares.size == cells.size
   claim never panics
   claim total_height(cells) == total_height(old cells)
-  claim keeps_fixed(old cells, cells)
+  claim keeps_fixed(old cells, cells) and only_wears(old cells, cells)
   claim every span: Span {
     if span.holds(old cells) { span.holds(cells) }
   }
@@ -91,7 +91,7 @@ fn cut_beds(edit cells: [Ground], links: [Link], flows: [Int], habits: Habits) -
   proved require are_sound(links, flows, cells.size)
   claim never panics
   claim total_height(cells) + total_load(result) == total_height(old cells)
-  claim keeps_fixed(old cells, cells) and result.size == links.size
+  claim keeps_fixed(old cells, cells) and only_wears(old cells, cells) and result.size == links.size
   claim every water in result { water.load >= 0 }
   claim every span: Span {
     if span.holds(old cells) { span.holds(cells) and are_within(result, span) }
@@ -123,7 +123,7 @@ fn carry_loads(
   proved require are_sound(links, flows, cells.size)
   claim never panics
   claim total_height(cells) + result == total_height(old cells) + total_load(old waters)
-  claim keeps_fixed(old cells, cells)
+  claim keeps_fixed(old cells, cells) and only_wears(old cells, cells)
   claim result >= 0
   claim every span: Span {
     if span.holds(old cells) and are_within(old waters, span) { span.holds(cells) }

@@ -39,6 +39,16 @@ pub spec fn keeps_fixed(before: [Ground], after: [Ground]) -> Bool {
   }
 }
 
+// Each cell keeps its hardness and its rain, and its bedrock neither rises nor comes above ground.
+pub spec fn only_wears(before: [Ground], after: [Ground]) -> Bool {
+  after.size == before.size and every at in 0..before.size {
+    after[at].hardness == before[at].hardness
+      and after[at].rain == before[at].rain
+      and after[at].rock <= before[at].rock
+      and if before[at].rock <= before[at].height { after[at].rock <= after[at].height }
+  }
+}
+
 // The lowest and the highest that any ground may be.
 pub data Span { low: Int, high: Int }
 

@@ -22,6 +22,14 @@ pub fn age_many_times(survey: Survey, calls: [(Size, Habits)]) -> Terrain {
     }
   }
 
+  // No cell has less than no sediment, and the bedrock under it is no higher than it was surveyed.
+  claim if succeeds {
+    every cell, height in survey.heights {
+      sediment = result.sediment()[cell]
+      sediment >= 0 and result.heights()[cell] - sediment <= height
+    }
+  }
+
   var terrain = Terrain.new(survey)
   for (steps, habits) in calls { terrain.age(steps, habits) }
   terrain
