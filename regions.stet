@@ -15,6 +15,17 @@ pub data Basin {
   cells: List<Int>,  // In order of their numbers, and including the outlet.
 }
 
+// Lakes and basins are listed from the largest, and a tie goes to the lowest cell number.
+internal spec fn Lake.may_precede(self, other: Lake) -> Bool {
+  first = @cells.first() else return false
+  others_first = other.cells.first() else return false
+  @volume > other.volume or (@volume == other.volume and first <= others_first)
+}
+
+internal spec fn Basin.may_precede(self, other: Basin) -> Bool {
+  @cells.size > other.cells.size or (@cells.size == other.cells.size and @outlet <= other.outlet)
+}
+
 pub spec fn depth_of(drainage: Drainage, depths: [u32], cell: Int) -> Int {
   at = drainage.positions.get(cell) else return 0
   depths.get(at) else 0
@@ -47,6 +58,9 @@ pub spec fn are_depths(drainage: Drainage, depths: [u32]) -> Bool {
 
 pub fn find_lakes(drainage: Drainage, depths: [u32]) -> List<Lake> {
   proved require are_depths(drainage, depths)
+  claim terminates
+  claim never panics
+  claim every rank in 1..result.size { result[rank - 1].may_precede(result[rank]) }
   claim every lake in result { is_lake(drainage, depths, lake) }
   claim every at, link in drainage.links {
     if depths[at] > 0 {
@@ -57,7 +71,7 @@ pub fn find_lakes(drainage: Drainage, depths: [u32]) -> List<Lake> {
   links = drainage.links
   var lakes = List<Lake>(), lake_of = List.filled(links.size, 0)
   for at, link in links {
-    invariant every lake in lakes { is_lake(drainage, depths, lake) }
+    invariant every lake in lakes { is_lake(drainage, depths, lake) and lake.volume <= at << 32 }
     invariant every done in 0..at {
       if depths[done] > 0 {
         0 <= lake_of[done] < lakes.size and lakes[lake_of[done]].cells.has(links[done].cell)
@@ -90,6 +104,9 @@ pub spec fn is_basin(drainage: Drainage, basin: Basin) -> Bool {
 }
 
 pub fn find_basins(drainage: Drainage) -> List<Basin> {
+  claim terminates
+  claim never panics
+  claim every rank in 1..result.size { result[rank - 1].may_precede(result[rank]) }
   claim every basin in result { is_basin(drainage, basin) }
   claim result.all_distinct(basin => basin.outlet)
   claim every cell in 0..drainage.grid.size() {

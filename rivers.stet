@@ -236,6 +236,7 @@ fn follow(
   links = drainage.links
   var cells: List<Int> = [links[head].cell], last = head
   while links[last].next is some(next) and inflows[next].rivers == 1 {
+    decreases last
     invariant 0 <= last < inflows.size and inflows[last].sources == inflows[head].sources
     invariant cells.size > 0
       and cells[0] == links[head].cell

@@ -49,6 +49,9 @@ spec fn Waters.slope(self, from: Int, to: Int) -> Int {
 
 // The neighbor that a cell's water runs to, or none if the water leaves the map there.
 pub fn Waters.downstream(self, cell: Int) -> Int? {
+  require 0 <= cell < @drainage.positions.size
+  claim never panics
+
   // Water takes the steepest way down, and leaves an open edge just where there's no way down.
   claim every other in 0..@grid().size() {
     if @grid().touches(cell, other) {
@@ -114,13 +117,26 @@ pub fn Waters.route(self, cell: Int) -> List<Int> {
 }
 
 // The height of the lake over a cell, or of its ground if there's no lake.
-pub fn Waters.level(self, cell: Int) -> Int { @drainage.links[@drainage.positions[cell]].level }
+pub fn Waters.level(self, cell: Int) -> Int {
+  require 0 <= cell < @drainage.positions.size
+  claim never panics
+
+  @drainage.links[@drainage.positions[cell]].level
+}
 
 // The rain that falls on a cell and on every cell that drains through it.
-pub fn Waters.flow(self, cell: Int) -> Int { @flows[@drainage.positions[cell]] }
+pub fn Waters.flow(self, cell: Int) -> Int {
+  require 0 <= cell < @drainage.positions.size
+  claim never panics
+
+  @flows[@drainage.positions[cell]]
+}
 
 // Every lake, from the one that holds the most water. A hollow counts even if no rain falls on it.
 pub fn Waters.lakes(self) -> List<Lake> {
+  claim terminates
+  claim never panics
+  claim every rank in 1..result.size { result[rank - 1].may_precede(result[rank]) }
   claim every lake in result { regions.is_lake(@drainage, @depths, lake) }
   claim every cell in 0..@grid().size() {
     if @depth(cell) > 0 {
@@ -133,6 +149,9 @@ pub fn Waters.lakes(self) -> List<Lake> {
 
 // Every drainage basin, from the one with the most cells. Each cell is in exactly one.
 pub fn Waters.basins(self) -> List<Basin> {
+  claim terminates
+  claim never panics
+  claim every rank in 1..result.size { result[rank - 1].may_precede(result[rank]) }
   claim every basin in result { regions.is_basin(@drainage, basin) }
   claim result.all_distinct(basin => basin.outlet)
   claim every cell in 0..@grid().size() {
@@ -145,6 +164,8 @@ pub fn Waters.basins(self) -> List<Basin> {
 // The river network, from the stretch that the most streams feed, so each stretch comes after the
 // one that it joins. A stream rises on dry ground where the flow reaches `min_flow`.
 pub fn Waters.rivers(self, min_flow: Int) -> List<Stretch> {
+  claim terminates
+
   // All along a stretch, its `sources` counts every stream that passes, once.
   claim every stretch in result {
     every cell in stretch.cells { stretch.sources == @streams_through(cell, min_flow) > 0 }
