@@ -21,12 +21,15 @@
 
 ## Other rules
 - Water runs to any of a cell's eight neighbors, so it slips through a wall that's joined only at
-  its corners. A diagonal counts as 1.4 cells.
-- A flat drains to its nearest way off. In a lake, currents follow the deepest part of the bed.
+  its corners. On a slope, a diagonal counts as 1.4 cells.
+- Of equally steep ways down, water takes a straight one before a diagonal, and then the first one
+  clockwise from the north.
+- A flat drains to its nearest way off, counted in steps, where a diagonal is one step. In a lake,
+  currents follow the deepest part of the bed.
 - A lake has one spill point, even if its rim is equally low in several places.
 - A hollow is a lake even if no rain falls on it, and no water evaporates.
 - Water doesn't cut an outlet's rock, since there's nothing below it to cut toward. So a lake that's
-  held in by the edge of the map silts up, but doesn't drain.
+  held in by the edge of the map silts up, but doesn't drain. It only falls if that rim creeps.
 - A fixed cell neither loses nor gains ground. Water and its load pass over it.
 - Sediment never piles up above the water that brought it. Where streams meet, that's the highest of
   them, so it can dam a side valley. A slope with no rain on it or above it isn't a stream.

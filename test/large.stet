@@ -52,7 +52,11 @@ fn main() {
     check(basins.sum(basin => basin.cells.size) == side * side, "every cell is in a basin")
     check(rain == 65_535 * side * side, "all the rain leaves")
 
-    counts = "{waters.lakes().size} lakes, {waters.rivers(1).size} stretches"
+    rivers = waters.rivers(1)
+    streams = rivers.sum(stretch => if stretch.joins is none { stretch.sources } else { 0 })
+    check(streams == rivers.count(stretch => stretch.sources == 1), "every stream leaves once")
+
+    counts = "{waters.lakes().size} lakes, {rivers.size} stretches"
     Console.print("{shape}: {counts}, in {Clock.monotonic() - start}")
   }
 }

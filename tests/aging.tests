@@ -113,6 +113,12 @@ test "a lake drains as its spill point is cut, unless that's fixed" {
   expect aged(Survey { ..survey, fixed: [1] }, 500).heights() == [100, 1000, 0]
 }
 
+test "water doesn't cut the edge that holds a lake in, though that can creep" {
+  survey = Survey { ..slope([9000, 0, 1000]), fixed: [0] }
+  expect aged(survey, 100).heights() == survey.heights
+  expect aged(survey, 1, Habits {}).heights() == [9000, 29, 971]
+}
+
 test "a lake spreads sediment along its bed, until it's full" {
   survey = Survey { ..slope([10_100, 0, 0, 0, 100, 0]), fixed: [4] }
   early = aged(survey, 1)

@@ -1,4 +1,7 @@
 import erosion { Survey, Terrain }
+import sim
+import tasks
+
 import ./maps { Sketch, all_cells, distance, is_on_open_edge, neighbors, rain_on }
 
 // Drowns the whole map, and lets water run off wherever it can until none moves.
@@ -76,6 +79,31 @@ test "a flat drains to its nearest way off" {
   expect waters.route(2) == [2, 1, 0] and waters.route(3) == [3, 4, 5]
 }
 
+test "water crosses a flat in the fewest steps" (sketch: Sketch) {
+  // Filling the lakes in makes flats of every shape.
+  hollow = Terrain.new(sketch.survey()).waters()
+  heights = all_cells(sketch.survey()).map(cell => hollow.level(cell))
+  survey = Survey { ..sketch.survey(), heights }
+
+  waters = Terrain.new(survey).waters()
+  steps =
+    all_cells(survey).map(cell => waters.route(cell).count(on => heights[on] == heights[cell]))
+  for cell, height in heights {
+    expect neighbors(survey, cell)
+      .all(other => heights[other] != height or steps[cell] <= steps[other] + 1)
+  }
+}
+
+test "of equally steep ways down, water takes the first one clockwise from the north" {
+  (ways, skipped) = (each([1, 5, 7, 3], [2, 8, 6, 0]), each(0..4))
+  heights = List.filled_by(9, cell => if ways[skipped..].has(cell) { 0 } else { 9 })
+  expect Terrain.new(Survey { width: 3, heights }).waters().downstream(4) == ways[skipped]
+}
+
+test "water takes a straight way down before a diagonal that's just as steep" {
+  expect Terrain.new(Survey { width: 2, heights: [14, 14, 4, 0] }).waters().downstream(0) == 2
+}
+
 test "water runs along an open edge while that leads downhill" {
   waters = Terrain.new(Survey { width: 3, heights: [3, 2, 1] }).waters()
   expect waters.route(0) == [0, 1, 2]
@@ -85,4 +113,14 @@ test "a current follows the deepest part of a lake" {
   heights = [[9, 1, 1, 1, 9], [5, 4, 4, 4, 6], [9, 4, 4, 4, 9]].flat_map(row => copy row[..])
   waters = Terrain.new(Survey { width: 5, heights, open_edges: [:west] }).waters()
   expect waters.route(8) == [8, 2, 6, 5]  // The straight way is by 7.
+}
+
+test "asking about a cell that isn't on the map panics" {
+  waters = Terrain.new(Survey { width: 2, heights: [1, 0] }).waters()
+  cell = each(-1, 2)
+  sim.allow_panics(4)
+  expect tasks.isolated(() => waters.downstream(cell)) fails tasks.StopReport { .. }
+  expect tasks.isolated(() => waters.route(cell)) fails tasks.StopReport { .. }
+  expect tasks.isolated(() => waters.level(cell)) fails tasks.StopReport { .. }
+  expect tasks.isolated(() => waters.flow(cell)) fails tasks.StopReport { .. }
 }

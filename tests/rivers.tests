@@ -33,6 +33,13 @@ test "a river crosses a lake, but doesn't rise in one" {
   expect waters.rivers(200).map(stretch => stretch.cells) == [[3, 4]]
 }
 
+// Each cell of the valley's two banks is the source of a stream.
+test "a long valley counts hundreds of streams" {
+  heights = List.filled_by(3 * 300, cell => if cell % 3 == 1 { 300 - cell / 3 } else { 9000 })
+  rivers = Terrain.new(Survey { width: 3, heights, open_edges: [:south] }).waters().rivers(1)
+  expect rivers[0] == Stretch { cells: [898], joins: none, sources: 600, order: 2, flow: 90_000 }
+}
+
 test "the network agrees with following each stream from its source" (sketch: Sketch) {
   survey = sketch.survey()
   min_flow = each(0, 150, 70_000)

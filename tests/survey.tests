@@ -1,10 +1,21 @@
-import erosion { Problem, Survey, Terrain }
+import erosion { Habits, Problem, Survey, Terrain }
 
 fn square() -> Survey { Survey { width: 2, heights: [1, 2, 3, 4] } }
 
 test "a new terrain has the heights that it was given" (heights: List<i32>, last: i32) {
   numbers = heights.map(height => Int(height)) + [Int(last)]
   expect Terrain.new(Survey { width: 1, heights: numbers }).heights() == numbers
+}
+
+test "the defaults are those that README.md gives" {
+  expect Habits {} == Habits { creep: 30, settling: 50, sediment_hardness: 50 }
+  expect square() == Survey {
+    ..square(),
+    open_edges: [:north, :east, :south, :west],
+    hardness: :everywhere(100),
+    rainfall: :everywhere(100),
+    fixed: [],
+  }
 }
 
 test "a map has to be a rectangle with a way out" {
