@@ -1,4 +1,5 @@
-// Says what lies upstream of a link, for the claims about flows and rivers. None of this runs.
+// Says what lies upstream of a link, for the claims about flows, rivers, lakes and basins. None of
+// this runs.
 part of drainage
 
 // Whether the water at one position comes to another, or is there already.
@@ -12,8 +13,8 @@ pub spec fn Drainage.drains_through(self, cell: Int, other: Int) -> Bool {
 // The total of the amounts, one for each link, at and upstream of a position.
 pub spec fn Drainage.gathers(self, amounts: [Int], to: Int) -> Int { @has_gathered(amounts, to, 0) }
 
-// These two say the same partway through a pass downstream, when only the links from position
-// `done` on have handed their water to the next.
+// Like `reaches`, but partway through a pass downstream, when only the links from position `done`
+// on have handed their water to the next.
 pub spec fn Drainage.has_reached(self, from: Int, to: Int, done: Int) -> Bool {
   decreases max(from, 0)
   claim if result { to <= from }
@@ -24,6 +25,7 @@ pub spec fn Drainage.has_reached(self, from: Int, to: Int, done: Int) -> Bool {
   from >= done and @has_reached(next, to, done)
 }
 
+// Like `gathers`, but partway through such a pass.
 pub spec fn Drainage.has_gathered(self, amounts: [Int], to: Int, done: Int) -> Int {
   opaque
   range_list(0, amounts.size).sum(from => @share_of(amounts, from, to, done))
@@ -63,8 +65,6 @@ pub proof fn hands_on(drainage: Drainage, amounts: [Int], at: Int) {
     } by {
       reaches_one_further(drainage, from, to, at)
     }
-
-    cases drainage.runs_to(at, to)
   }
 }
 
@@ -89,12 +89,5 @@ pub proof fn gathers_at_most(drainage: Drainage, amounts: [Int], most: Int, done
   require most >= 0 and every amount in amounts { 0 <= amount <= most }
   claim every to in 0..drainage.links.size {
     0 <= drainage.has_gathered(amounts, to, done) <= most * amounts.size
-  } by {
-    sum_bounds(
-      range_list(0, amounts.size),
-      from => drainage.share_of(amounts, from, to, done),
-      0,
-      most,
-    )
   }
 }

@@ -148,7 +148,6 @@ pub fn Drainage.flows(self, cells: [Ground]) -> List<Int> {
   proof starts_with_its_own(self, rains)
   var flows = @links.map(link => Int(cells[link.cell].rain))
   for at, link in reverse @links {
-    invariant flows.size == @links.size
     invariant every to, flow in flows { flow == @has_gathered(rains, to, at) }
 
     proof hands_on(self, rains, at)

@@ -151,7 +151,6 @@ fn Flood.spread(edit self) {
 
   while @shore.first() is some(at) {
     decreases @work_left()
-    invariant @has_no_slope_left()
 
     around = @grid.around(@links[at].cell)
     spec before = self

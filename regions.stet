@@ -116,7 +116,6 @@ pub fn find_basins(drainage: Drainage) -> List<Basin> {
   links = drainage.links
   var basins = List<Basin>(), basin_of_cell = List.filled(drainage.grid.size(), 0)
   for at, link in links {
-    invariant basins.all_distinct(basin => basin.outlet)
     invariant every basin in basins {
       is_basin(drainage, basin) and drainage.positions.get(basin.outlet) is some(seen) and seen < at
     }
@@ -140,8 +139,6 @@ pub fn find_basins(drainage: Drainage) -> List<Basin> {
     invariant basins.size == empty.size and every at, each_basin in basins {
       each_basin.outlet == empty[at].outlet and is_basin(drainage, each_basin)
     }
-
-    invariant every done in 0..cell { basins[basin_of_cell[done]].cells.has(done) }
 
     basins[basin].cells.push(cell)
   }

@@ -117,6 +117,8 @@ fn add_up_inflows(drainage: Drainage, flows: [Int], depths: [u32], min_flow: Int
   proof starts_with_its_own(drainage, springs)
   var inflows = List.filled(drainage.links.size, Inflow {})
   for at, link in reverse drainage.links {
+    // The links from `at` on have handed their rivers down. A stream that rises at any other link
+    // isn't counted yet.
     invariant are_handed_on(drainage, inflows, at) and are_fed(drainage, inflows, at)
     invariant every to, inflow in inflows {
       inflow.sources + (if to < at { springs[to] } else { 0 })
@@ -145,6 +147,7 @@ fn add_up_inflows(drainage: Drainage, flows: [Int], depths: [u32], min_flow: Int
       drainage.has_reached(above, at, at + 1) == drainage.reaches(above, at)
     }
 
+    // Everything upstream has had its turn, so the test below finds just the true sources.
     prove springs[at]
       == if inflows[at].rivers == 0 and can_rise(flows, depths, min_flow, at) { 1 } else { 0 }
 
@@ -157,36 +160,6 @@ fn add_up_inflows(drainage: Drainage, flows: [Int], depths: [u32], min_flow: Int
   }
 
   inflows
-}
-
-// Each river from position `done` on is counted at its next link, which has more sources than it
-// only if another river comes in there.
-spec fn are_handed_on(drainage: Drainage, inflows: [Inflow], done: Int) -> Bool {
-  inflows.size == drainage.links.size and every at, link in drainage.links {
-    if at >= done and inflows[at].sources > 0 and link.next is some(next) {
-      inflows[next].rivers >= 1
-        and inflows[next].sources >= inflows[at].sources
-        and (inflows[next].rivers == 1) == (inflows[next].sources == inflows[at].sources)
-    }
-  }
-}
-
-// A link only counts a river if one runs into it, from position `done` or later.
-spec fn are_fed(drainage: Drainage, inflows: [Inflow], done: Int) -> Bool {
-  every at, inflow in inflows {
-    inflow.rivers == 0 or any above, river in inflows {
-      above >= done and drainage.runs_to(above, at) and river.sources > 0
-    }
-  }
-}
-
-// A stretch doesn't end while its river carries on alone.
-spec fn is_whole(drainage: Drainage, inflows: [Inflow], stretch: Stretch) -> Bool {
-  inflows.size == drainage.links.size and every link in drainage.links {
-    if stretch.cells.has(link.cell) and link.next is some(next) and inflows[next].rivers == 1 {
-      stretch.cells.has(drainage.links[next].cell)
-    }
-  }
 }
 
 // The position of each stretch's first link, from the one with the most sources.
@@ -254,6 +227,36 @@ fn follow(
     sources,
     order,
     flow: flows[last],
+  }
+}
+
+// Each river from position `done` on is counted at its next link, which has more sources than it
+// only if another river comes in there.
+spec fn are_handed_on(drainage: Drainage, inflows: [Inflow], done: Int) -> Bool {
+  inflows.size == drainage.links.size and every at, link in drainage.links {
+    if at >= done and inflows[at].sources > 0 and link.next is some(next) {
+      inflows[next].rivers >= 1
+        and inflows[next].sources >= inflows[at].sources
+        and (inflows[next].rivers == 1) == (inflows[next].sources == inflows[at].sources)
+    }
+  }
+}
+
+// A link only counts a river if one runs into it, from position `done` or later.
+spec fn are_fed(drainage: Drainage, inflows: [Inflow], done: Int) -> Bool {
+  every at, inflow in inflows {
+    inflow.rivers == 0 or any above, river in inflows {
+      above >= done and drainage.runs_to(above, at) and river.sources > 0
+    }
+  }
+}
+
+// A stretch doesn't end while its river carries on alone.
+spec fn is_whole(drainage: Drainage, inflows: [Inflow], stretch: Stretch) -> Bool {
+  inflows.size == drainage.links.size and every link in drainage.links {
+    if stretch.cells.has(link.cell) and link.next is some(next) and inflows[next].rivers == 1 {
+      stretch.cells.has(drainage.links[next].cell)
+    }
   }
 }
 
