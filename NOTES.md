@@ -33,8 +33,8 @@
 - A fixed cell neither loses nor gains ground. Water and its load pass over it.
 - Sediment never piles up above the water that brought it. Where streams meet, that's the highest of
   them, so it can dam a side valley. A slope with no rain on it or above it isn't a stream.
-- A lake's bed rises at most halfway to the surface in a step, rounded up, so a small lake lets some
-  sediment through.
+- Water raises a lake's bed at most halfway to the surface in a step, rounded up, so a small lake
+  lets some sediment through. What creeps in from its banks is on top of that.
 - Slopes creep only where rain falls, and between cells that share a side and differ by at least 2.
 - A river carries on across a lake, but never rises in one.
 - Ties in the lists go to the lowest cell number: a lake's first cell, a basin's outlet, or a

@@ -70,19 +70,47 @@ Ground moves in whole units, so fine units give the smoothest result. If your he
 A step takes about a quarter of a second for each million cells, on one core, and 80 bytes a cell.
 
 ## What's proved
+About the ground, however it's aged:
 - Ground removed equals ground deposited plus ground carried off. What's carried off is exactly what
   the heights have lost in total, and what's deposited is exactly the sediment on the map.
+- Bedrock never rises, and no cell's sediment is negative.
 - A cell that the survey fixed never changes height.
-- From every cell, water reaches an open edge. It goes from neighbor to neighbor, never comes back
-  to a cell, and its surface never rises.
+- No cell ends up above the survey's highest or below its lowest.
+
+About the water:
+- From every cell, `route` goes the whole way to where the water leaves the map, at an open edge. It
+  goes from neighbor to neighbor, never comes back to a cell, and its surface never rises.
+- Water takes the steepest way down, and leaves an open edge exactly where it has no way down.
 - Water stands over a cell only if it's level with its way out, and has no lower way out. So a
   hollow is filled exactly to its spill point.
-- No cell ends up above the survey's highest or below its lowest.
+- A cell's flow is the rain on all the cells whose routes pass through it.
+- The lakes cover just the flooded cells. A lake's cells are at its `level`, their depths add up to
+  its `volume`, and they drain over its `spill` cell, which is dry ground at that level.
+- Each cell is in the basin of the outlet that it drains to, and in no other.
+- All along a stretch of river, `sources` counts each stream that passes, once. The stretches cover
+  just the cells that streams pass, follow the water, and run into the ones that they say they join.
+- Lakes and basins are listed from the largest, and stretches from the one with the most sources.
+
+About the calls:
 - A survey is accepted exactly when it's a rectangle with an open edge, and its numbers are in range.
+  Each cell gets and keeps the hardness and rain that it was given, and only those listed are fixed.
+- `Terrain.new`, `age`, `ledger`, `waters`, `lakes` and `basins` end without a panic or an overflow,
+  and so does `route` for a cell on the map. `rivers` ends too, but isn't proved not to panic.
+
+The proofs assume that memory doesn't run out, and that Stet's own library works as it says.
 
 ## What's only tested
-- That water takes the steepest way down, the flows, and the lists of lakes, basins and rivers with
-  their ranks. These are compared with plain versions on random maps.
-- How much is cut, crept and dropped in each place, which is checked on small examples.
-- That aging and finding the drainage come to an end without a panic. Indexes and sums are checked
-  as they run. The tests include the extreme heights, and maps of a million cells.
+- How much is cut, crept and dropped in each place, and that sediment stays below the water that
+  brought it. The proofs would hold if aging moved nothing. Each step is compared with a plain
+  version on random maps of up to 9 by 9 cells, and small examples are worked out by hand.
+- Which way water goes across a flat or a lake, or where two ways are equally steep.
+- That each connected body of water is one lake, and that a stretch ends only at a confluence or an
+  outlet.
+- That no list has a cell twice, the order of the cells in a lake or a basin, and the order of
+  stretches that tie.
+- A stretch's Strahler `order` and its `flow`.
+- Large maps. A script runs a million cells in each of six shapes, some with the extreme heights.
+
+## What's checked as it runs
+- That a cell given to `downstream`, `route`, `level` or `flow` is on the map. If not, the call panics.
+- The counts and lookups inside `rivers`. A slip there would panic, and no test has made one.
