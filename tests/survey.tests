@@ -1,4 +1,4 @@
-import erosion { Habits, Problem, Survey, Terrain }
+import erosion { Edge, Habits, Problem, Survey, Terrain }
 
 fn square() -> Survey { Survey { width: 2, heights: [1, 2, 3, 4] } }
 
@@ -61,4 +61,20 @@ test "a fixed cell has to be on the map" {
 test "a problem says which cell is at fault" {
   expect "{Problem.layer_out_of_range(:rainfall, 7)}"
     == "the rainfall of cell 7 isn't from 0 to 65535"
+}
+
+// A caller may well list an edge, or a fixed cell, once for each cell of a coast.
+test "repeats in a survey's lists change nothing, and don't slow the aging" {
+  heights = List.filled_by(200 * 200, cell => if cell % 7 == 0 { 1000 } else { 0 })
+  once = Survey { width: 200, heights, open_edges: [:south], fixed: [7] }
+  repeated = Survey {
+    ..once,
+    open_edges: List.filled(1_000_000, Edge.south),
+    fixed: List.filled(1_000_000, 7),
+  }
+
+  var plain = Terrain.new(once), terrain = Terrain.new(repeated)
+  plain.age(2)
+  terrain.age(2)
+  expect terrain.heights() == plain.heights()
 }
