@@ -6,8 +6,9 @@ pub const max_cells = 1 << 30
 pub type Edge = north | east | south | west
 pub type Extent = Int where 1 <= it <= max_cells
 
+// `open_edges` is searched for cell after cell, so it has to stay short.
 pub data Grid { width: Extent, rows: Extent, open_edges: List<Edge> }
-  where width * rows <= max_cells, not open_edges.is_empty()
+  where width * rows <= max_cells, 1 <= open_edges.size <= 4
 
 pub fn Grid.size(self) -> Extent { @width * @rows }
 
