@@ -54,8 +54,10 @@ pub fn Terrain.new(survey: Survey) -> Terrain fails Problem {
   claim succeeds == surveys.is_sound(survey)
   claim if succeeds {
     result.grid.width == survey.width
-      and result.grid.open_edges == survey.open_edges
       and result.grid.size() == survey.heights.size
+      and every edge: Edge {
+        result.grid.open_edges.has(edge) == survey.open_edges.has(edge)
+      }
   }
 
   claim if succeeds {

@@ -85,7 +85,9 @@ pub fn read_grid(survey: Survey) -> Grid fails Problem {
   if size > max_cells { fail :too_many_cells }
   if size % survey.width != 0 { fail :uneven_rows }
   if survey.open_edges.is_empty() { fail :no_open_edge }
-  Grid { width: survey.width, rows: size / survey.width, open_edges: survey.open_edges }
+
+  open_edges = Edge.all.filter(edge => survey.open_edges.has(edge))
+  Grid { width: survey.width, rows: size / survey.width, open_edges }
 }
 
 pub fn read_ground(survey: Survey) -> List<Ground> fails Problem {
