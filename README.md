@@ -94,8 +94,8 @@ About the water:
 About the calls:
 - A survey is accepted exactly when it's a rectangle with an open edge, and its numbers are in range.
   Each cell gets and keeps the hardness and rain that it was given, and only those listed are fixed.
-- `Terrain.new`, `age`, `ledger`, `waters`, `lakes` and `basins` end without a panic or an overflow,
-  and so does `route` for a cell on the map. `rivers` ends too, but isn't proved not to panic.
+- `Terrain.new`, `age`, `ledger`, `waters`, `lakes`, `basins` and `rivers` end without a panic or an
+  overflow, and so does `route` for a cell on the map.
 
 The proofs assume that memory doesn't run out, and that Stet's own library works as it says.
 
@@ -113,4 +113,4 @@ The proofs assume that memory doesn't run out, and that Stet's own library works
 
 ## What's checked as it runs
 - That a cell given to `downstream`, `route`, `level` or `flow` is on the map. If not, the call panics.
-- The counts and lookups inside `rivers`. A slip there would panic, and no test has made one.
+- That `steps` isn't negative. If it is, the call to `age` panics.

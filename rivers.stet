@@ -1,5 +1,7 @@
 // Traces the river network, and ranks its stretches.
-import ./drainage { Drainage, Link, hands_on, reaches_one_further, starts_with_its_own }
+import ./drainage {
+  Drainage, Link, gathers_at_most, hands_on, reaches_one_further, starts_with_its_own,
+}
 
 // A piece of river that no tributary joins along the way. It begins at a source or a confluence,
 // and ends just above the next confluence, or at an outlet.
@@ -12,7 +14,12 @@ pub data Stretch {
 }
 
 // What the rivers that run into one link add up to.
-data Inflow { rivers: u8 = 0, sources: u32 = 0, order: u8 = 0, highest_order: u8 = 0 }
+data Inflow { rivers: u32 = 0, sources: u32 = 0, order: u32 = 0, highest_order: u32 = 0 }
+
+// Each river and each rise in order takes a stream, so no count can outgrow `sources`.
+spec fn Inflow.is_in_range(self) -> Bool {
+  @rivers <= @sources and @highest_order <= @order <= @sources and (@order == 0) == (@sources == 0)
+}
 
 fn Inflow.add(edit self, river: Inflow) {
   @rivers += 1
@@ -73,6 +80,7 @@ pub fn find_rivers(
 ) -> List<Stretch> {
   proved require flows.size == drainage.links.size and depths.size == flows.size
   spec springs = springs_of(drainage, flows, depths, min_flow)
+  claim never panics
   claim every stretch in result {
     every cell in stretch.cells {
       drainage.positions.get(cell) is some(at)
@@ -111,6 +119,7 @@ pub fn find_rivers(
 fn add_up_inflows(drainage: Drainage, flows: [Int], depths: [u32], min_flow: Int) -> List<Inflow> {
   proved require flows.size == drainage.links.size and depths.size == flows.size
   spec springs = springs_of(drainage, flows, depths, min_flow)
+  claim never panics
   claim every at, inflow in result { inflow.sources == drainage.gathers(springs, at) }
   claim are_handed_on(drainage, result, 0) and are_fed(drainage, result, 0)
 
@@ -125,6 +134,7 @@ fn add_up_inflows(drainage: Drainage, flows: [Int], depths: [u32], min_flow: Int
         == drainage.has_gathered(springs, to, at)
     }
 
+    invariant every inflow in inflows { inflow.is_in_range() }
     invariant every to in 0..at { (inflows[to].rivers == 0) == (inflows[to].sources == 0) }
     invariant every to in 0..at {
       (inflows[to].rivers == 0) == every above in to + 1..inflows.size {
@@ -133,6 +143,7 @@ fn add_up_inflows(drainage: Drainage, flows: [Int], depths: [u32], min_flow: Int
     }
 
     proof hands_on(drainage, springs, at)
+    proof gathers_at_most(drainage, springs, 1, at)
     prove every to in 0..inflows.size {
       every above in 0..inflows.size {
         drainage.has_reached(above, to, at)
@@ -193,6 +204,11 @@ fn follow(
 ) -> Stretch {
   proved require are_handed_on(drainage, inflows, 0)
   proved require 0 <= head < inflows.size and inflows[head].sources > 0
+  proved require flows.size == inflows.size and every at, inflow in inflows {
+    if inflow.is_head() { ranks.has(at) }
+  }
+
+  claim never panics
   claim result.sources == inflows[head].sources
   claim result.cells.size > 0 and result.cells[0] == drainage.links[head].cell
   claim follows_the_water(drainage, result.cells) and is_whole(drainage, inflows, result)

@@ -165,6 +165,7 @@ pub fn Waters.basins(self) -> List<Basin> {
 // one that it joins. A stream rises on dry ground where the flow reaches `min_flow`.
 pub fn Waters.rivers(self, min_flow: Int) -> List<Stretch> {
   claim terminates
+  claim never panics
 
   // All along a stretch, its `sources` counts every stream that passes, once.
   claim every stretch in result {
