@@ -89,6 +89,8 @@ About the water:
 - Each cell is in the basin of the outlet that it drains to, and in no other.
 - All along a stretch of river, `sources` counts each stream that passes, once. The stretches cover
   just the cells that streams pass, follow the water, and run into the ones that they say they join.
+- A stretch ends only at an outlet or where more streams come in, and its `flow` is that of its last
+  cell. No two stretches begin at the same cell.
 - Lakes and basins are listed from the largest, and stretches from the one with the most sources.
 
 About the calls:
@@ -104,11 +106,10 @@ The proofs assume that memory doesn't run out, and that Stet's own library works
   brought it. The proofs would hold if aging moved nothing. Each step is compared with a plain
   version on random maps of up to 9 by 9 cells, and small examples are worked out by hand.
 - Which way water goes across a flat or a lake, or where two ways are equally steep.
-- That each connected body of water is one lake, and that a stretch ends only at a confluence or an
-  outlet.
+- That each connected body of water is one lake.
 - That no list has a cell twice, the order of the cells in a lake or a basin, and the order of
   stretches that tie.
-- A stretch's Strahler `order` and its `flow`.
+- A stretch's Strahler `order`.
 - Large maps. A script runs a million cells in each of six shapes, some with the extreme heights.
 
 ## What's checked as it runs

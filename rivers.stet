@@ -63,6 +63,16 @@ pub spec fn is_joined_up(drainage: Drainage, network: [Stretch], stretch: Stretc
     }
 }
 
+// A stretch has the flow of its last cell, and only ends on the map where more streams come in.
+pub spec fn ends_right(drainage: Drainage, flows: [Int], springs: [Int], stretch: Stretch) -> Bool {
+  last = stretch.cells.last() else return false
+  at = drainage.positions.get(last) else return false
+  flows.get(at) == stretch.flow
+    and if drainage.links[at].next is some(next) {
+      drainage.gathers(springs, next) > stretch.sources
+    }
+}
+
 pub spec fn covers(network: [Stretch], cell: Int) -> Bool {
   any stretch in network { stretch.cells.has(cell) }
 }
@@ -90,6 +100,8 @@ pub fn find_rivers(
 
   claim every rank in 1..result.size { result[rank - 1].sources >= result[rank].sources }
   claim every stretch in result { is_joined_up(drainage, result, stretch) }
+  claim every stretch in result { ends_right(drainage, flows, springs, stretch) }
+  claim result.all_distinct(stretch => stretch.cells.first())
   claim every at, link in drainage.links {
     if drainage.gathers(springs, at) > 0 { covers(result, link.cell) }
   }
@@ -104,8 +116,18 @@ pub fn find_rivers(
     network[rank].cells.size > 0 and network[rank].cells[0] == drainage.links[head].cell
   }
 
+  prove every rank in 0..network.size {
+    every earlier in 0..rank { network[earlier].cells[0] != network[rank].cells[0] }
+  }
+
+  prove network.all_distinct(stretch => stretch.cells.first())
   prove every stretch in network { is_joined_up(drainage, network, stretch) }
   prove every head in heads { covers(network, drainage.links[head].cell) }
+  prove every stretch in network { is_whole(drainage, inflows, stretch) }
+  prove every at, link in drainage.links {
+    if inflows[at].is_head() { covers(network, link.cell) }
+  }
+
   prove every at, link in drainage.links {
     if inflows[at].sources > 0 { covers(network, link.cell) }
   } by {
@@ -177,6 +199,7 @@ fn add_up_inflows(drainage: Drainage, flows: [Int], depths: [u32], min_flow: Int
 fn rank_heads(links: [Link], inflows: [Inflow]) -> List<Int> {
   proved require inflows.size == links.size
   claim every head in result { 0 <= head < inflows.size and inflows[head].is_head() }
+  claim result.all_distinct(head => head)
   claim every at, inflow in inflows {
     if inflow.is_head() { result.has(at) }
   }
@@ -221,6 +244,10 @@ fn follow(
   claim every cell in result.cells {
     drainage.positions.get(cell) is some(at) and inflows[at].sources == result.sources
   }
+
+  claim drainage.positions.get(result.cells[result.cells.size - 1]) is some(end)
+    and result.flow == flows[end]
+    and if drainage.links[end].next is some(next) { inflows[next].sources > result.sources }
 
   links = drainage.links
   var cells: List<Int> = [links[head].cell], last = head
@@ -269,6 +296,7 @@ spec fn are_fed(drainage: Drainage, inflows: [Inflow], done: Int) -> Bool {
 
 // A stretch doesn't end while its river carries on alone.
 spec fn is_whole(drainage: Drainage, inflows: [Inflow], stretch: Stretch) -> Bool {
+  opaque
   inflows.size == drainage.links.size and every link in drainage.links {
     if stretch.cells.has(link.cell) and link.next is some(next) and inflows[next].rivers == 1 {
       stretch.cells.has(drainage.links[next].cell)

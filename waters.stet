@@ -3,7 +3,7 @@ import ./drainage { Drainage }
 import ./grid { Grid }
 import ./ground { Ground }
 import ./regions { Basin, Lake }
-import ./rivers { Stretch, covers, find_rivers, is_joined_up, springs_of }
+import ./rivers { Stretch, covers, ends_right, find_rivers, is_joined_up, springs_of }
 
 // Where the water lies and runs at one moment. It doesn't change as its terrain goes on aging.
 // A method that takes a cell's number requires it to be on the map.
@@ -180,6 +180,13 @@ pub fn Waters.rivers(self, min_flow: Int) -> List<Stretch> {
   }
 
   claim every stretch in result { is_joined_up(@drainage, result, stretch) }
+
+  // A stretch isn't cut short or listed twice.
+  claim every stretch in result {
+    ends_right(@drainage, @flows, springs_of(@drainage, @flows, @depths, min_flow), stretch)
+  }
+
+  claim result.all_distinct(stretch => stretch.cells.first())
 
   find_rivers(@drainage, @flows, @depths, min_flow)
 }
