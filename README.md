@@ -84,9 +84,11 @@ About the water:
 - Water stands over a cell only if it's level with its way out, and has no lower way out. So a
   hollow is filled exactly to its spill point.
 - A cell's flow is the rain on all the cells whose routes pass through it.
-- The lakes cover just the flooded cells. A lake's cells are at its `level`, their depths add up to
-  its `volume`, and they drain over its `spill` cell, which is dry ground at that level.
+- Each flooded cell is in one lake, and no dry cell is in any. A lake's cells are at its `level`,
+  their depths add up to its `volume`, and they drain over its `spill` cell, which is dry ground
+  beside it at that level.
 - Each cell is in the basin of the outlet that it drains to, and in no other.
+- A lake or a basin lists its cells in order of their numbers, and none twice.
 - All along a stretch of river, `sources` counts each stream that passes, once. The stretches cover
   just the cells that streams pass, follow the water, and run into the ones that they say they join.
 - A stretch ends only at an outlet or where more streams come in, and its `flow` is that of its last
@@ -107,8 +109,7 @@ The proofs assume that memory doesn't run out, and that Stet's own library works
   version on random maps of up to 9 by 9 cells, and small examples are worked out by hand.
 - Which way water goes across a flat or a lake, or where two ways are equally steep.
 - That each connected body of water is one lake.
-- That no list has a cell twice, the order of the cells in a lake or a basin, and the order of
-  stretches that tie.
+- That no cell is in two stretches, and the order of stretches that tie.
 - A stretch's Strahler `order`.
 - Large maps. A script runs a million cells in each of six shapes, some with the extreme heights.
 

@@ -31,18 +31,33 @@ pub spec fn depth_of(drainage: Drainage, depths: [u32], cell: Int) -> Int {
   depths.get(at) else 0
 }
 
+// The cells are in order of their numbers, and none is there twice.
+pub spec fn are_in_order(cells: [Int]) -> Bool {
+  every at in 1..cells.size { cells[at - 1] < cells[at] }
+}
+
 // A lake's cells are under water at its level, and drain over its spill point, which is dry ground
-// at that level.
+// at that level and takes water straight from one of them.
 pub spec fn is_lake(drainage: Drainage, depths: [u32], lake: Lake) -> Bool {
   lake.cells.size > 0
     and lake.volume == lake.cells.sum(cell => depth_of(drainage, depths, cell))
     and depth_of(drainage, depths, lake.spill) == 0
     and has_level(drainage, lake.spill, lake.level)
+    and (any cell in lake.cells { drainage.below(cell) == lake.spill })
     and every cell in lake.cells {
       depth_of(drainage, depths, cell) > 0
         and has_level(drainage, cell, lake.level)
         and drainage.drains_through(cell, lake.spill)
     }
+}
+
+// No cell is in two lakes.
+pub spec fn are_apart(lakes: [Lake]) -> Bool {
+  every rank, lake in lakes {
+    every other_rank, other in lakes {
+      rank == other_rank or every cell in lake.cells { not other.cells.has(cell) }
+    }
+  }
 }
 
 spec fn has_level(drainage: Drainage, cell: Int, level: Int) -> Bool {
@@ -61,7 +76,8 @@ pub fn find_lakes(drainage: Drainage, depths: [u32]) -> List<Lake> {
   claim terminates
   claim never panics
   claim every rank in 1..result.size { result[rank - 1].may_precede(result[rank]) }
-  claim every lake in result { is_lake(drainage, depths, lake) }
+  claim every lake in result { is_lake(drainage, depths, lake) and are_in_order(lake.cells) }
+  claim are_apart(result)
   claim every at, link in drainage.links {
     if depths[at] > 0 {
       any lake in result { lake.cells.has(link.cell) }
@@ -72,6 +88,12 @@ pub fn find_lakes(drainage: Drainage, depths: [u32]) -> List<Lake> {
   var lakes = List<Lake>(), lake_of = List.filled(links.size, 0)
   for at, link in links {
     invariant every lake in lakes { is_lake(drainage, depths, lake) and lake.volume <= at << 32 }
+    invariant every rank, lake in lakes {
+      lake.cells.all_distinct(cell => cell) and every cell in lake.cells {
+        drainage.positions.get(cell) is some(seen) and seen < at and lake_of[seen] == rank
+      }
+    }
+
     invariant every done in 0..at {
       if depths[done] > 0 {
         0 <= lake_of[done] < lakes.size and lakes[lake_of[done]].cells.has(links[done].cell)
@@ -93,13 +115,15 @@ pub fn find_lakes(drainage: Drainage, depths: [u32]) -> List<Lake> {
   }
 
   for edit lake in lakes { lake.cells.sort() }
+  prove are_apart(lakes)
   lakes.sort_by(lake => (-lake.volume, lake.cells[0]))
   lakes
 }
 
 // A basin's water leaves the map at its outlet, and all of its cells drain there.
 pub spec fn is_basin(drainage: Drainage, basin: Basin) -> Bool {
-  drainage.below(basin.outlet) is none
+  0 <= basin.outlet < drainage.grid.size()
+    and drainage.below(basin.outlet) is none
     and every cell in basin.cells { drainage.drains_through(cell, basin.outlet) }
 }
 
@@ -107,7 +131,7 @@ pub fn find_basins(drainage: Drainage) -> List<Basin> {
   claim terminates
   claim never panics
   claim every rank in 1..result.size { result[rank - 1].may_precede(result[rank]) }
-  claim every basin in result { is_basin(drainage, basin) }
+  claim every basin in result { is_basin(drainage, basin) and are_in_order(basin.cells) }
   claim result.all_distinct(basin => basin.outlet)
   claim every cell in 0..drainage.grid.size() {
     any basin in result { basin.cells.has(cell) }
@@ -138,6 +162,10 @@ pub fn find_basins(drainage: Drainage) -> List<Basin> {
   for cell, basin in basin_of_cell {
     invariant basins.size == empty.size and every at, each_basin in basins {
       each_basin.outlet == empty[at].outlet and is_basin(drainage, each_basin)
+    }
+
+    invariant every each_basin in basins {
+      are_in_order(each_basin.cells) and every earlier in each_basin.cells { earlier < cell }
     }
 
     basins[basin].cells.push(cell)

@@ -138,6 +138,8 @@ pub fn Waters.lakes(self) -> List<Lake> {
   claim never panics
   claim every rank in 1..result.size { result[rank - 1].may_precede(result[rank]) }
   claim every lake in result { regions.is_lake(@drainage, @depths, lake) }
+  claim every lake in result { regions.are_in_order(lake.cells) }
+  claim regions.are_apart(result)
   claim every cell in 0..@grid().size() {
     if @depth(cell) > 0 {
       any lake in result { lake.cells.has(cell) }
@@ -153,6 +155,7 @@ pub fn Waters.basins(self) -> List<Basin> {
   claim never panics
   claim every rank in 1..result.size { result[rank - 1].may_precede(result[rank]) }
   claim every basin in result { regions.is_basin(@drainage, basin) }
+  claim every basin in result { regions.are_in_order(basin.cells) }
   claim result.all_distinct(basin => basin.outlet)
   claim every cell in 0..@grid().size() {
     any basin in result { basin.cells.has(cell) }
@@ -181,7 +184,7 @@ pub fn Waters.rivers(self, min_flow: Int) -> List<Stretch> {
 
   claim every stretch in result { is_joined_up(@drainage, result, stretch) }
 
-  // A stretch isn't cut short or listed twice.
+  // A stretch isn't cut short, and no two begin at the same cell.
   claim every stretch in result {
     ends_right(@drainage, @flows, springs_of(@drainage, @flows, @depths, min_flow), stretch)
   }
