@@ -24,8 +24,8 @@
   its corners. On a slope, a diagonal counts as 1.4 cells.
 - Of equally steep ways down, water takes a straight one before a diagonal, and then the first one
   clockwise from the north.
-- A flat drains to its nearest way off, counted in steps, where a diagonal is one step. In a lake,
-  currents follow the deepest part of the bed.
+- A flat drains to its nearest way off, counted in steps, where a diagonal is one step and so is a
+  whole lake. In a lake, currents follow the deepest part of the bed.
 - A lake has one spill point, even if its rim is equally low in several places.
 - A hollow is a lake even if no rain falls on it, and no water evaporates.
 - Water doesn't cut an outlet's rock, since there's nothing below it to cut toward. So a lake that's

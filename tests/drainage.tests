@@ -94,6 +94,28 @@ test "water crosses a flat in the fewest steps" (sketch: Sketch) {
   }
 }
 
+test "on a flat, a whole lake counts as one step" (sketch: Sketch) {
+  survey = sketch.survey()
+  waters = Terrain.new(survey).waters()
+  lakes = waters.lakes()
+  steps = all_cells(survey).map(cell => {
+    level_part = waters.route(cell).filter(on => waters.level(on) == waters.level(cell))
+    level_part.count(on => survey.heights[on] == waters.level(on))
+      + lakes.count(lake => level_part.any(on => lake.cells.has(on)))
+  })
+
+  for cell in all_cells(survey) {
+    expect neighbors(survey, cell)
+      .all(other => waters.level(other) != waters.level(cell) or steps[cell] <= steps[other] + 1)
+  }
+}
+
+test "a flat drains through a long lake before a shorter way over dry ground" {
+  heights = [5, 1, 1, 1, 1, 1, 1, 1, 5, 5, 5, 5]
+  waters = Terrain.new(Survey { width: 12, heights, open_edges: [:west, :east] }).waters()
+  expect waters.route(8) == [8, 7, 6, 5, 4, 3, 2, 1, 0] and waters.route(9) == [9, 10, 11]
+}
+
 test "of equally steep ways down, water takes the first one clockwise from the north" {
   (ways, skipped) = (each([1, 5, 7, 3], [2, 8, 6, 0]), each(0..4))
   heights = List.filled_by(9, cell => if ways[skipped..].has(cell) { 0 } else { 9 })
