@@ -226,3 +226,23 @@ test "a bank creeps by its own rain and hardness" {
 test "what creeps onto an outlet is washed off again" {
   expect aged(slope([1000, 0]), 5000, Habits {}).heights() == [0, 0]
 }
+
+// The rock that's cut from a straight slope of 20 cells, which faces its one open edge.
+fn removed_facing(edge: Edge, drop: Int, hardness: Int, habits: Habits) -> Int {
+  rising = List.filled_by(20, cell => cell * drop)
+  survey = Survey {
+    width: if edge is :east | :west { 20 } else { 1 },
+    heights: if edge is :north | :west { rising } else { rising.reversed() },
+    open_edges: [edge],
+    hardness: :everywhere(hardness),
+  }
+
+  aged(survey, 100, habits).ledger().removed
+}
+
+test "a slope that faces north or west wears no faster than one that faces east" {
+  (hardness, creep) = each((100, 30), (1000, 300))
+  habits = Habits { creep: u16(creep) }
+  east = removed_facing(:east, 1000, hardness, habits)
+  expect (removed_facing(each(Edge.all), 1000, hardness, habits) - east).abs() <= east / 100
+}
