@@ -60,6 +60,11 @@ fn creep(edit cells: [Ground], width: Int, habits: Habits) {
     if span.holds(old cells) { span.holds(cells) }
   }
 
+  // Ground that only passes over a cell leaves its bedrock alone, whichever way the slope faces.
+  claim every cell, was in old cells {
+    if was.rock <= was.height { cells[cell].rock == min(was.rock, cells[cell].height) }
+  }
+
   shares = cells.map(ground => ground.creeping_share(habits))
   for cell in 0..cells.size {
     if cell % width > 0 { creep_between(edit cells, shares, cell - 1, cell) }

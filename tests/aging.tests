@@ -246,3 +246,16 @@ test "a slope that faces north or west wears no faster than one that faces east"
   east = removed_facing(:east, 1000, hardness, habits)
   expect (removed_facing(each(Edge.all), 1000, hardness, habits) - east).abs() <= east / 100
 }
+
+type Drop = Int where 1 <= it <= 100_000_000
+type Hardness = Int where 1 <= it <= 5000
+
+// Cells creep one after another, so the two ends of a slope differ by about the share that creeps
+// in a step, which is creep / (10 * hardness). Rounding may add a unit for each cell in each step.
+test "a slope wears alike whichever way it faces" (drop: Drop, hardness: Hardness, habits: Habits) {
+  removed = Edge.all.map(edge => removed_facing(edge, drop, hardness, habits))
+  share = min(F64(habits.creep) / F64(10 * hardness), 0.25)
+  for one in removed {
+    expect removed.all(other => F64(one - other) <= F64(one) * share + 20 * 100)
+  }
+}
