@@ -107,6 +107,7 @@ The proofs assume that memory doesn't run out, and that Stet's own library works
 - How much is cut, crept and dropped in each place, and that sediment stays below the water that
   brought it. The proofs would hold if aging moved nothing. Each step is compared with a plain
   version on random maps of up to 9 by 9 cells, and small examples are worked out by hand.
+- That a straight slope wears about the same whichever way it faces.
 - Which way water goes across a flat or a lake, or where two ways are equally steep.
 - That each connected body of water is one lake.
 - That no cell is in two stretches, and the order of stretches that tie.

@@ -2,7 +2,8 @@
 import ./drainage { Drainage, Link, lookahead }
 import ./grid { Grid, max_cells }
 import ./ground {
-  Current, Ground, Habits, Share, Span, keeps_fixed, max_flow, max_total, only_wears, total_height,
+  Current, Ground, Habits, Share, Span, keeps_fixed, keeps_rock, max_flow, max_total, only_wears,
+  total_height,
 }
 
 // The water over one link.
@@ -67,8 +68,20 @@ fn creep(edit cells: [Ground], width: Int, habits: Habits) {
 
   shares = cells.map(ground => ground.creeping_share(habits))
   for cell in 0..cells.size {
+    invariant every span: Span {
+      if span.holds(old cells) { span.holds_heights(cells) }
+    }
+
     if cell % width > 0 { creep_between(edit cells, shares, cell - 1, cell) }
     if cell >= width { creep_between(edit cells, shares, cell - width, cell) }
+  }
+
+  // This waits until every cell has both given and received. Otherwise the slopes that give first
+  // would swap rock for soft sediment in every step, and wear faster than those that face away.
+  spec crept = cells
+  for edit ground in cells { ground.lower_bedrock() }
+  prove every cell, was in crept {
+    cells[cell] == Ground { ..was, rock: min(was.rock, was.height) }
   }
 }
 
@@ -76,9 +89,9 @@ fn creep_between(edit cells: [Ground], shares: [Share], first: Int, second: Int)
   proved require 0 <= first < second < cells.size and shares.size == cells.size
   claim never panics
   claim total_height(cells) == total_height(old cells)
-  claim keeps_fixed(old cells, cells) and only_wears(old cells, cells)
+  claim keeps_fixed(old cells, cells) and keeps_rock(old cells, cells)
   claim every span: Span {
-    if span.holds(old cells) { span.holds(cells) }
+    if span.holds_heights(old cells) { span.holds_heights(cells) }
   }
 
   (upper, lower) = if cells[first].height > cells[second].height {

@@ -49,11 +49,24 @@ pub spec fn only_wears(before: [Ground], after: [Ground]) -> Bool {
   }
 }
 
+// Each cell keeps its hardness, its rain and its bedrock.
+pub spec fn keeps_rock(before: [Ground], after: [Ground]) -> Bool {
+  after.size == before.size and every at in 0..before.size {
+    after[at].hardness == before[at].hardness
+      and after[at].rain == before[at].rain
+      and after[at].rock == before[at].rock
+  }
+}
+
 // The lowest and the highest that any ground may be.
 pub data Span { low: Int, high: Int }
 
 pub spec fn Span.holds(self, cells: [Ground]) -> Bool {
   every ground in cells { @low <= ground.rock <= ground.height <= @high }
+}
+
+pub spec fn Span.holds_heights(self, cells: [Ground]) -> Bool {
+  every ground in cells { @low <= ground.height <= @high }
 }
 
 // How loose ground behaves.
@@ -88,7 +101,9 @@ pub fn Ground.cut(edit self, current: Current, habits: Habits) -> Int {
     parts = max(parts, min(sediment, drop * cutting_share(current, habits.sediment_hardness)))
   }
 
-  @loosen(parts)
+  amount = @loosen(parts)
+  @lower_bedrock()
+  amount
 }
 
 // How many parts of each unit of drop creep to a lower neighbor in one step. Like cutting, it goes
@@ -99,7 +114,7 @@ pub fn Ground.creeping_share(self, habits: Habits) -> Share {
   Share(min(share, parts_per_unit / 4))
 }
 
-// Moves some ground onto a lower neighbor, where it lies as sediment.
+// Moves some ground onto a lower neighbor. The caller lowers the bedrock afterward.
 pub fn Ground.creep_onto(edit self, edit lower: Ground, share: Share) {
   drop = Int(@height) - lower.height
   if drop < 2 or @is_fixed or lower.is_fixed { return }
@@ -111,9 +126,11 @@ fn Ground.loosen(edit self, parts: Int) -> Int {
   amount = (@wear + parts) / parts_per_unit
   @wear = Wear((@wear + parts) % parts_per_unit)
   @height = i32(@height - amount)
-  @rock = min(@rock, @height)
   amount
 }
+
+// Any rock that was above the ground as it is now has been worn away.
+pub fn Ground.lower_bedrock(edit self) { @rock = min(@rock, @height) }
 
 // Drops the part of a load that the current can't carry, and returns how much that was. The ground
 // isn't raised above `ceiling`.

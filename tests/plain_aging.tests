@@ -28,6 +28,8 @@ fn PlainTerrain.step(edit self) {
     if cell / @survey.width != 0 { @creep(cell, cell - @survey.width) }
   }
 
+  for cell, height in @heights { @rock[cell] = min(@rock[cell], height) }
+
   waters = Terrain.new(Survey { ..@survey, heights: @heights }).waters()
   for cell in 0..@heights.size {
     if waters.downstream(cell) is none { @carried_off += @wash(waters, cell, @rock[cell]).load }
@@ -54,6 +56,7 @@ fn PlainTerrain.wash(edit self, waters: Waters, cell: Int, below: Int) -> Stream
   is_fixed = @survey.fixed.has(cell)
 
   var load = if is_fixed { 0 } else { @cut(cell, below, flow, run) }
+  @rock[cell] = min(@rock[cell], @heights[cell])
   surface = max(@heights[cell], below)
 
   var ceiling = surface
@@ -87,7 +90,6 @@ fn PlainTerrain.take_off(edit self, cell: Int, parts: Int) -> Int {
   units = (@wear[cell] + parts) / unit - @wear[cell] / unit
   @wear[cell] += parts
   @heights[cell] -= units
-  @rock[cell] = min(@rock[cell], @heights[cell])
   units
 }
 
