@@ -8,6 +8,12 @@
   streams that rise above them (Shreve's magnitude). Each also has its Strahler order.
 - **Is ground that moves twice counted twice?** No. "Removed" is rock that has been cut away, and
   "deposited" is the sediment that lies on the map now.
+- **May a stream pile sediment above itself?** Here it may, up to the highest water that runs into
+  the cell, even a trickle off a bank that brings no sediment. So a stream at a height of 20 can
+  build a mound of 163 and dam itself. The alternative is to keep each stream's load below that
+  stream, which would change how most maps age.
+- **Should sediment creep as fast as its own hardness says?** Here `sediment_hardness` only counts
+  for water, and sediment creeps like the rock under it. So a heap on very hard rock hardly slumps.
 
 ## Rules that must always hold
 1. No ground appears or vanishes: what's removed equals what's deposited plus what's carried off the
@@ -31,8 +37,8 @@
 - Water doesn't cut an outlet's rock, since there's nothing below it to cut toward. So a lake that's
   held in by the edge of the map silts up, but doesn't drain. It only falls if that rim creeps.
 - A fixed cell neither loses nor gains ground. Water and its load pass over it.
-- Sediment never piles up above the water that brought it. Where streams meet, that's the highest of
-  them, so it can dam a side valley. A slope with no rain on it or above it isn't a stream.
+- Water never piles sediment above the highest stream that runs into a cell, so it can dam any of
+  the others. Any slope with rain on it or above it counts as a stream for this.
 - Water raises a lake's bed at most halfway to the surface in a step, rounded up, so a small lake
   lets some sediment through. What creeps in from its banks is on top of that.
 - Slopes creep only where rain falls, and between cells that share a side and differ by at least 2.

@@ -51,13 +51,14 @@ hills, and draws them in before.bmp and after.bmp. It takes `--size`, `--steps` 
 | `fixed` | The numbers of the cells that must keep their height. | None |
 
 Ground moves in whole units, so fine units give the smoothest result. If your heights run from 0 to
-255, multiply them by 256 first.
+255, multiply them by 256 first. Where less than a unit moves in a step, rounding can double the
+wear.
 
 ## What you can ask
 | Call | What it does |
 |-|-|
 | `terrain.age(steps)` | Lets it rain. About 100 steps cut clear valleys, and you can call it again to go on. |
-| `terrain.age(steps, Habits { … })` | The same, with your own `creep` (how fast slopes slump, 30), `settling` (how readily sediment drops, 50) or `sediment_hardness` (50). |
+| `terrain.age(steps, Habits { … })` | The same, with your own `creep` (how fast slopes slump, 30), `settling` (how readily sediment drops, 50) or `sediment_hardness` (against water, 50). |
 | `terrain.heights()`, `terrain.sediment()` | Each cell's height, and how much of that is sediment. |
 | `terrain.ledger()` | The ground `removed`, `deposited` and `carried_off` since the start. |
 | `terrain.waters()` | Works out the drainage as it is now, for the calls below. |
@@ -104,9 +105,9 @@ About the calls:
 The proofs assume that memory doesn't run out, and that Stet's own library works as it says.
 
 ## What's only tested
-- How much is cut, crept and dropped in each place, and that sediment stays below the water that
-  brought it. The proofs would hold if aging moved nothing. Each step is compared with a plain
-  version on random maps of up to 9 by 9 cells, and small examples are worked out by hand.
+- How much is cut, crept and dropped in each place, and that water drops none above the highest
+  stream that runs in. The proofs would hold if aging moved nothing. Each step is compared with a
+  plain version on random maps of up to 9 by 9 cells, and small examples are worked out by hand.
 - That a straight slope wears about the same whichever way it faces.
 - Which way water goes across a flat or a lake, or where two ways are equally steep.
 - That each connected body of water is one lake.

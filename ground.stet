@@ -71,7 +71,8 @@ pub spec fn Span.holds_heights(self, cells: [Ground]) -> Bool {
 
 // How loose ground behaves.
 pub data Habits {
-  // How hard sediment is, on the same scale as rock. It's never harder than the rock under it.
+  // How hard sediment is for water to cut, on the same scale as rock. It's never harder than the
+  // rock under it, and it creeps as that rock does.
   sediment_hardness: u16 = 50,
   // How readily running water drops its load. At 0, sediment settles only in lakes.
   settling: u16 = 50,

@@ -175,7 +175,24 @@ test "a dry bank doesn't let sediment pile up above the water that brought it" {
   expect aged(survey, 1).heights()[2] == 20
 }
 
-test "sediment never piles up above the water that brought it" (sketch: Sketch, settling: u16) {
+// NOTES.md asks the owner about this.
+test "a trickle off a high bank lets a stream pile sediment above itself" {
+  wall = 90_000
+  survey = Survey {
+    width: 4,
+    heights: [20_000, 20, 0, 500, wall, wall, 0, wall],
+    open_edges: [:south],
+    rainfall: :per_cell([100, 0, 0, 1, 0, 0, 0, 0]),
+    fixed: [1, 3],
+  }
+
+  expect aged(survey, 1).heights()[2] == 163
+}
+
+test "sediment never piles up above the highest water that runs in" (
+  sketch: Sketch,
+  settling: u16,
+) {
   survey = sketch.survey()
   waters = Terrain.new(survey).waters()
   heights = aged(survey, 1, Habits { ..no_creep, settling }).heights()
@@ -221,6 +238,19 @@ test "a bank creeps by its own rain and hardness" {
   }
 
   expect aged(survey, 1, Habits {}).heights() == [10_000 - crept, crept, 20_000]
+}
+
+// NOTES.md asks the owner about this. The peak slumps onto cell 1, and fixed cells hold the water.
+test "sediment creeps as slowly as the rock under it" {
+  (hardness, crept) = each((100, 74), (65_535, 0))
+  survey = Survey {
+    ..slope([10_000, 0, 0, 20_000]),
+    hardness: :per_cell([0, hardness, 100, 100]),
+    fixed: [3],
+  }
+
+  habits = Habits { sediment_hardness: each(0, 65_535) }
+  expect aged(survey, 1, habits).sediment() == [0, 2500 - crept, crept, 0]
 }
 
 test "what creeps onto an outlet is washed off again" {
