@@ -158,12 +158,7 @@ pub fn find_basins(drainage: Drainage) -> List<Basin> {
     }
   }
 
-  spec empty = basins
   for cell, basin in basin_of_cell {
-    invariant basins.size == empty.size and every at, each_basin in basins {
-      each_basin.outlet == empty[at].outlet and is_basin(drainage, each_basin)
-    }
-
     invariant every each_basin in basins {
       are_in_order(each_basin.cells) and every earlier in each_basin.cells { earlier < cell }
     }

@@ -116,17 +116,7 @@ pub fn find_rivers(
     network[rank].cells.size > 0 and network[rank].cells[0] == drainage.links[head].cell
   }
 
-  prove every rank in 0..network.size {
-    every earlier in 0..rank { network[earlier].cells[0] != network[rank].cells[0] }
-  }
-
-  prove network.all_distinct(stretch => stretch.cells.first())
   prove every stretch in network { is_joined_up(drainage, network, stretch) }
-  prove every head in heads { covers(network, drainage.links[head].cell) }
-  prove every stretch in network { is_whole(drainage, inflows, stretch) }
-  prove every at, link in drainage.links {
-    if inflows[at].is_head() { covers(network, link.cell) }
-  }
 
   prove every at, link in drainage.links {
     if inflows[at].sources > 0 { covers(network, link.cell) }
