@@ -111,12 +111,29 @@ pub fn find_rivers(
   ranks = Map.of_pairs(List.filled_by(heads.size, rank => (heads[rank], rank)))
   network = heads.map(head => follow(drainage, flows, inflows, ranks, head))
 
+  // A stretch's count is the one at each of its links, and `inflows` has those right.
+  prove every stretch in network { stretch.sources > 0 }
+  prove every stretch in network {
+    every cell in stretch.cells {
+      drainage.positions.get(cell) is some(at) and stretch.sources == drainage.gathers(springs, at)
+    }
+  }
+
+  prove every stretch in network { ends_right(drainage, flows, springs, stretch) }
+
   prove every head, rank in ranks { 0 <= rank < heads.size and heads[rank] == head }
   prove every rank, head in heads {
     network[rank].cells.size > 0 and network[rank].cells[0] == drainage.links[head].cell
   }
 
   prove every stretch in network { is_joined_up(drainage, network, stretch) }
+
+  // Every head begins a stretch, and no stretch stops early, so no part of a river is left out.
+  prove every head in heads { covers(network, drainage.links[head].cell) }
+  prove every stretch in network { is_whole(drainage, inflows, stretch) }
+  prove every at, link in drainage.links {
+    if inflows[at].is_head() { covers(network, link.cell) }
+  }
 
   prove every at, link in drainage.links {
     if inflows[at].sources > 0 { covers(network, link.cell) }
