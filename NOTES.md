@@ -1,31 +1,26 @@
 # Notes
 
 ## Open questions about the spec
-- **Does water leave as soon as it touches an open edge?** The spec says that it "may" leave there.
-  Here it leaves only where it has no lower cell to run to. Otherwise nothing would ever wear the
-  edge down, and it would be left standing as a wall around the map.
-- **Which ranking is "how many tributaries feed each stretch"?** Rivers are ranked by the number of
-  streams that rise above them (Shreve's magnitude). Each also has its Strahler order.
-- **Is ground that moves twice counted twice?** No. "Removed" is rock that has been cut away, and
-  "deposited" is the sediment that lies on the map now.
-- **May a stream pile sediment above itself?** Here it may, up to the highest water that runs into
-  the cell, even a trickle off a bank that brings no sediment. So a stream at a height of 20 can
-  build a mound of 163 and dam itself. The alternative is to keep each stream's load below that
-  stream, which would change how most maps age.
-- **Should sediment creep as fast as its own hardness says?** Here `sediment_hardness` only counts
-  for water, and sediment creeps like the rock under it. So a heap on very hard rock hardly slumps.
+None.
 
 ## Rules that must always hold
 1. No ground appears or vanishes: what's removed equals what's deposited plus what's carried off the
-   map, exactly.
-2. Water never runs in a loop or uphill, and from every cell it reaches an open edge, through lakes
-   where needed.
-3. A cell that I marked as fixed never changes height.
+   map, exactly, with or without a sea.
+2. Water never runs in a loop or uphill, and from every cell it reaches the sea or an open edge,
+   through lakes where needed. Every land cell is in exactly one basin.
+3. A cell that I marked as fixed never changes height, on land or under the sea.
 4. A hollow fills to its spill point, no higher and no lower.
 5. Aging never leaves a spike above my highest ground, or a pit below my lowest.
 6. A stretch of river's rank counts every stream that feeds it, once.
+7. Aging never takes ground from below sea level. No cell ends a step below both its former height
+   and the sea level, so land never sinks and the seabed is never cut.
 
 ## Other rules
+- Water leaves from land on an open edge only where it has no way down.
+- Rivers are ranked by the number of streams that rise above them (Shreve's magnitude). Each also
+  has its Strahler order.
+- Ground that moves twice is counted once. "Removed" is rock that has been cut away, and "deposited"
+  is the sediment that lies on the map now, including the seabed.
 - Water runs to any of a cell's eight neighbors, so it slips through a wall that's joined only at
   its corners. On a slope, a diagonal counts as 1.4 cells.
 - Of equally steep ways down, water takes a straight one before a diagonal, and then the first one
@@ -38,7 +33,9 @@
   held in by the edge of the map silts up, but doesn't drain. It only falls if that rim creeps.
 - A fixed cell neither loses nor gains ground. Water and its load pass over it.
 - Water never piles sediment above the highest stream that runs into a cell, so it can dam any of
-  the others. Any slope with rain on it or above it counts as a stream for this.
+  the others. Any slope with rain on it or above it counts as a stream for this, even a trickle
+  that brings no sediment, so a stream may build a mound above itself.
+- `sediment_hardness` only counts for water. Sediment creeps like the rock under it.
 - Water raises a lake's bed at most halfway to the surface in a step, rounded up, so a small lake
   lets some sediment through. What creeps in from its banks is on top of that.
 - Slopes creep only where rain falls, and between cells that share a side and differ by at least 2.
@@ -49,3 +46,23 @@
 - Ties in the lists go to the lowest cell number: a lake's first cell, a basin's outlet, or a
   stretch's first cell.
 - Asking `Waters` about a cell that isn't on the map is the caller's bug, and panics.
+
+### The sea
+- A survey may give a sea level, which has to fit in 32 bits. One at or below the lowest ground is
+  the same as none.
+- The sea is every cell below that level that's on an open edge, or is joined to one through cells
+  below that level, by sides or corners. All else is land, including lakes and cells at sea level.
+- The sea follows the ground as it is now. A hollow that's cut off from it, however low, is a lake.
+- A sea cell's water level is the sea level. It's in no lake, basin or stretch of river.
+- Steepness is measured to the sea's surface, and the sea is a way off a flat at sea level.
+- A route ends at its first sea cell, which has nothing downstream. That cell's flow counts it.
+- A land cell that runs straight into the sea is a mouth. It's the outlet of its own basin, and a
+  stretch that reaches it ends there and joins nothing.
+- Water cuts no lower than sea level, anywhere.
+- Ground at or below sea level doesn't creep. Higher ground creeps onto any neighbor below sea level
+  as if that neighbor stood at sea level.
+- A load that enters the sea travels on through neighboring sea cells to an open edge. In a step,
+  each takes all that it can, up to half of its depth, rounded up. Fixed cells take none. Nor does a
+  sea cell on an open edge: the load that reaches it is carried off.
+- A cell that's built up to sea level becomes land. Deltas spread along the coast, and don't run out
+  as thin, straight causeways.

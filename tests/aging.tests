@@ -175,7 +175,6 @@ test "a dry bank doesn't let sediment pile up above the water that brought it" {
   expect aged(survey, 1).heights()[2] == 20
 }
 
-// NOTES.md asks the owner about this.
 test "a trickle off a high bank lets a stream pile sediment above itself" {
   wall = 90_000
   survey = Survey {
@@ -240,7 +239,7 @@ test "a bank creeps by its own rain and hardness" {
   expect aged(survey, 1, Habits {}).heights() == [10_000 - crept, crept, 20_000]
 }
 
-// NOTES.md asks the owner about this. The peak slumps onto cell 1, and fixed cells hold the water.
+// The peak slumps onto cell 1, and fixed cells hold the water.
 test "sediment creeps as slowly as the rock under it" {
   (hardness, crept) = each((100, 74), (65_535, 0))
   survey = Survey {
