@@ -93,16 +93,16 @@ pub fn Drainage.of(grid: Grid, cells: [Ground]) -> Drainage {
     invariant identical(flood.grid, grid) and identical(flood.cells, cells)
     invariant every done in 0..at { flood.is_accounted_for(rising[done].1) }
     invariant every later in at..rising.size {
-      flood.sea <= rising[later].0
+      flood.tide <= rising[later].0
         and flood.spots[rising[later].1] == Spot { level: rising[later].0, position: unlinked }
     }
 
     if rising.get(at + lookahead) is some((_, soon)) { flood.prefetch_around(soon) }
 
     // Every way off a flat is found before any is followed, so that water takes the nearest.
-    if height > flood.sea {
+    if height > flood.tide {
       flood.spread()
-      flood.sea = height
+      flood.tide = height
     }
 
     flood.link_downhill(cell)

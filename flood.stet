@@ -1,8 +1,8 @@
 // Links every cell to the one that its water runs to.
 //
-// Imagine the sea rising from the open edges. Each cell is linked, as the sea reaches it, to a
-// neighbor that the sea has reached already, so the links can't form a loop. A hollow stays dry
-// until the sea comes over the lowest point of its rim, and that's the level of its lake.
+// Imagine a tide rising from the open edges. Each cell is linked, as the tide reaches it, to a
+// neighbor that the tide has reached already, so the links can't form a loop. A hollow stays dry
+// until the tide comes over the lowest point of its rim, and that's the level of its lake.
 part of drainage
 
 type Position = u32 where it < max_cells
@@ -16,7 +16,7 @@ type Flood {
   grid: Grid,
   cells: ProofOnly<List<Ground>>,
   spots: List<Spot>,
-  sea: i32 = i32.min_value(),
+  tide: i32 = i32.min_value(),
   links: List<Link> = [],
   // The positions of links that may have a flat or a hollow beside them.
   shore: Deque<u32> = Deque(),
@@ -30,14 +30,14 @@ type Flood {
   claim every at, link in @links {
     link.cell < @spots.size
       and at < max_cells
-      and link.level <= @sea
+      and link.level <= @tide
       and @spots[link.cell].position == at
       and @spots[link.cell].level == link.level
   }
   claim every at, link in @links { drains(@grid, @links, at, link) }
   claim every link in @links { is_steepest(@grid, @links, @spots, link) }
-  claim every at in @shore.items() { at < @links.size and @links[at].level == @sea }
-  // The sea has nowhere left to spread, except from the shore.
+  claim every at in @shore.items() { at < @links.size and @links[at].level == @tide }
+  // The tide has nowhere left to spread, except from the shore.
   claim every cell, spot in @spots {
     every other, beside in @spots {
       if spot.position != unlinked
@@ -48,10 +48,11 @@ type Flood {
       }
     }
   }
-  // A cell that the sea has passed by is in a hollow.
+  // A cell that the tide has passed by is in a hollow.
   claim every cell, spot in @spots {
     if spot.position == unlinked {
-      spot.level == @cells[cell].height and (spot.level >= @sea or is_enclosed(@grid, @spots, cell))
+      spot.level == @cells[cell].height
+        and (spot.level >= @tide or is_enclosed(@grid, @spots, cell))
     }
   }
   // A linked cell is dry, or else its water is held in on every side, up to the level of its way
@@ -70,18 +71,18 @@ fn Flood.prefetch_around(self, cell: Int) {
 
 fn Flood.add(edit self, link: Link, is_shore: Bool) {
   proved require link.cell < @spots.size and @spots[link.cell].position == unlinked
-  proved require link.level == @sea and drains(@grid, @links, @links.size, link)
+  proved require link.level == @tide and drains(@grid, @links, @links.size, link)
   proved require is_steepest(@grid, @links, @spots, link)
-  proved require @spots[link.cell].level == @sea
-    or (@spots[link.cell].level < @sea and link.next is some(next) and @links[next].level == @sea)
+  proved require @spots[link.cell].level == @tide
+    or (@spots[link.cell].level < @tide and link.next is some(next) and @links[next].level == @tide)
   proved require is_shore or every other, beside in @spots {
-    if beside.position == unlinked and @grid.touches(link.cell, other) { beside.level > @sea }
+    if beside.position == unlinked and @grid.touches(link.cell, other) { beside.level > @tide }
   }
 
   claim never panics
   claim @grid == old @grid
     and identical(@cells, old @cells)
-    and @sea == old @sea
+    and @tide == old @tide
     and @links == old @links + [link]
   claim @spots == (old @spots).with_item_at(link.cell, Spot {
     level: link.level,
@@ -97,31 +98,31 @@ fn Flood.add(edit self, link: Link, is_shore: Bool) {
   if is_shore { @shore.push_back(position) }
 }
 
-// Links a cell at sea level down its steepest slope, or makes it an outlet. If it can be neither,
-// it's on a flat or in a hollow, and is left for `spread` to reach.
+// Links a cell that's level with the tide down its steepest slope, or makes it an outlet. If it can
+// be neither, it's on a flat or in a hollow, and is left for `spread` to reach.
 fn Flood.link_downhill(edit self, cell: u32) {
-  proved require cell < @spots.size and @spots[cell] == Spot { level: @sea, position: unlinked }
+  proved require cell < @spots.size and @spots[cell] == Spot { level: @tide, position: unlinked }
   claim never panics
   claim @spread_from(old self) and @is_accounted_for(cell)
   claim every other in 0..@spots.size { other == cell or @spots[other] == (old @spots)[other] }
 
-  var link = Link { cell, level: @sea, next: none, run: 10 }, steepest_drop = 0, is_shore = false
+  var link = Link { cell, level: @tide, next: none, run: 10 }, steepest_drop = 0, is_shore = false
   around = @grid.around(cell)
   for turn, neighbor in around {
     invariant link.cell == cell
-      and link.level == @sea
+      and link.level == @tide
       and (link.next is none) == (steepest_drop == 0)
       and steepest_drop >= 0
     invariant every seen in 0..turn {
       if @spots[around[seen].cell].position == unlinked {
-        is_shore or @spots[around[seen].cell].level > @sea
+        is_shore or @spots[around[seen].cell].level > @tide
       } else {
-        link.next is not none or @spots[around[seen].cell].level >= @sea
+        link.next is not none or @spots[around[seen].cell].level >= @tide
       }
     }
 
     invariant if link.next is some(next) {
-      drains(@grid, @links, @links.size, link) and steepest_drop == @sea - @links[next].level
+      drains(@grid, @links, @links.size, link) and steepest_drop == @tide - @links[next].level
     }
 
     invariant every seen in 0..turn {
@@ -131,7 +132,7 @@ fn Flood.link_downhill(edit self, cell: u32) {
     }
 
     spot = @spots[neighbor.cell]
-    drop = Int(@sea) - spot.level
+    drop = Int(@tide) - spot.level
     if spot.position != unlinked and drop * link.run > steepest_drop * neighbor.run {
       (link.next, link.run, steepest_drop) = (spot.position, neighbor.run, drop)
     }
@@ -160,17 +161,17 @@ fn Flood.spread(edit self) {
         and before.links.is_prefix_of(@links)
         and before.shore.items().is_prefix_of(@shore.items())
       invariant every seen in 0..turn {
-        @spots[around[seen].cell].position != unlinked or @spots[around[seen].cell].level > @sea
+        @spots[around[seen].cell].position != unlinked or @spots[around[seen].cell].level > @tide
       }
 
       spot = @spots[neighbor.cell]
-      if spot.position == unlinked and spot.level <= @sea {
+      if spot.position == unlinked and spot.level <= @tide {
         proof has_no_way_down(self, neighbor.cell)
         @add(
-          Link { cell: u32(neighbor.cell), level: @sea, next: at, run: neighbor.run },
+          Link { cell: u32(neighbor.cell), level: @tide, next: at, run: neighbor.run },
           is_shore: true,
         )
-        if spot.level < @sea { @fill_hollow() }
+        if spot.level < @tide { @fill_hollow() }
       }
     }
 
@@ -181,7 +182,7 @@ fn Flood.spread(edit self) {
 // Links the rest of the hollow that the last link is in. Doing that at once gives a lake one spill
 // point, even if its rim is equally low in several places.
 fn Flood.fill_hollow(edit self) {
-  proved require @links.size > 0 and @links[@links.size - 1].level == @sea
+  proved require @links.size > 0 and @links[@links.size - 1].level == @tide
   proved require @has_no_slope_left()
   claim terminates
   claim never panics
@@ -194,10 +195,10 @@ fn Flood.fill_hollow(edit self) {
   loop {
     decreases @spots.size - @links.size + waiting.items().size
     invariant every entry in waiting.items() {
-      entry.1 < @links.size and @links[entry.1].level == @sea
+      entry.1 < @links.size and @links[entry.1].level == @tide
     }
 
-    invariant at < @links.size and @links[at].level == @sea
+    invariant at < @links.size and @links[at].level == @tide
     invariant @spread_from(old self) and @work_left() == (old self).work_left()
 
     cell = @links[at].cell
@@ -206,10 +207,10 @@ fn Flood.fill_hollow(edit self) {
       invariant @links.size - waiting.items().size == followed
 
       spot = @spots[neighbor.cell]
-      if spot.position == unlinked and spot.level < @sea {
+      if spot.position == unlinked and spot.level < @tide {
         waiting.push((spot.level, u32(@links.size)), (a, b) => a < b)
         @add(
-          Link { cell: u32(neighbor.cell), level: @sea, next: at, run: neighbor.run },
+          Link { cell: u32(neighbor.cell), level: @tide, next: at, run: neighbor.run },
           is_shore: true,
         )
       }
@@ -220,18 +221,18 @@ fn Flood.fill_hollow(edit self) {
   }
 }
 
-// All that has changed is that some cells no higher than the sea have been linked, at its level.
+// All that has changed is that some cells no higher than the tide have been linked, at its level.
 spec fn Flood.spread_from(self, before: Flood) -> Bool {
   identical(@grid, before.grid)
     and identical(@cells, before.cells)
-    and @sea == before.sea
+    and @tide == before.tide
     and @spots.size == before.spots.size
     and every cell, was in before.spots {
       @spots[cell] == was
         or (was.position == unlinked
-          and was.level <= @sea
+          and was.level <= @tide
           and @spots[cell].position != unlinked
-          and @spots[cell].level == @sea)
+          and @spots[cell].level == @tide)
     }
 }
 
@@ -250,12 +251,12 @@ spec fn is_enclosed(grid: Grid, spots: [Spot], cell: Int) -> Bool {
 // A cell is linked, or else it will be as soon as a neighbor is.
 spec fn Flood.is_accounted_for(self, cell: Int) -> Bool {
   spot = @spots.get(cell) else return false
-  spot.position != unlinked or (spot.level <= @sea and is_enclosed(@grid, @spots, cell))
+  spot.position != unlinked or (spot.level <= @tide and is_enclosed(@grid, @spots, cell))
 }
 
-// Each cell that the sea has risen to is accounted for, so any that isn't linked has no way down.
+// Each cell that the tide has risen to is accounted for, so any that isn't linked has no way down.
 spec fn Flood.has_no_slope_left(self) -> Bool {
-  every cell, spot in @spots { spot.level > @sea or @is_accounted_for(cell) }
+  every cell, spot in @spots { spot.level > @tide or @is_accounted_for(cell) }
 }
 
 // No linked neighbor offers a steeper way down than the one that this link takes.
@@ -265,15 +266,17 @@ spec fn is_steepest(grid: Grid, links: [Link], spots: [Spot], link: Link) -> Boo
   }
 }
 
-// A linked cell beside a flat or a hollow is on the shore, so it's level with the sea.
+// A linked cell beside a flat or a hollow is on the shore, so it's level with the tide.
 proof fn has_no_way_down(flood: Flood, cell: Int) {
   require flood.is_accounted_for(cell) and flood.spots[cell].position == unlinked
   claim every other, beside in flood.spots {
-    if beside.position != unlinked and flood.grid.touches(cell, other) { beside.level == flood.sea }
+    if beside.position != unlinked and flood.grid.touches(cell, other) {
+      beside.level == flood.tide
+    }
   }
 }
 
-// With every cell accounted for and no shore left, the sea covers the whole map, since it covers
+// With every cell accounted for and no shore left, the tide covers the whole map, since it covers
 // the open edges and the neighbors of any cell that it covers.
 proof fn covers_the_map(flood: Flood) {
   require flood.shore.items().size == 0
