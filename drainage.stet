@@ -1,8 +1,9 @@
-// The way that water takes from every cell to an outlet.
+// The way that water takes from every cell to the sea or an open edge.
 part catchment, flood
 
 import ./grid as grids { Grid, Run, max_cells }
 import ./ground { Ground, max_flow }
+import ./sea as seas { find_sea, is_all_sea, is_whole_sea }
 
 // Cells in order of height are scattered over the map, so a pass in that order fetches each cell
 // from memory this many turns early.
@@ -11,8 +12,8 @@ pub const lookahead = 12
 // One cell's part in the drainage.
 pub data Link {
   cell: u32,
-  level: i32,  // The height of the lake's surface, or else of the ground.
-  next: u32?,  // The position of the link that its water runs to. An outlet has none.
+  level: i32,  // The height of a lake's or the sea's surface, or else of the ground.
+  next: u32?,  // The position of the link that its water runs to, unless its route ends here.
   run: Run,    // The distance to that link.
 }
 
@@ -21,19 +22,30 @@ pub type Drainage {
   pub readonly grid: Grid,
   pub readonly links: List<Link>,
   pub readonly positions: List<u32>,  // Where each cell's link is.
+  pub readonly sea: List<u32>,  // The sea's cells, from the open edges. Their links come first.
 }
   // Every cell has exactly one link.
   claim @positions.size == @grid.size() and @links.size == @grid.size()
   claim every cell, at in @positions { at < @links.size and @links[at].cell == cell }
   claim every at, link in @links { link.cell < @positions.size and @positions[link.cell] == at }
-  claim every at, link in @links { drains(@grid, @links, at, link) }
+  claim begins_with_sea(@grid, @links, @sea)
+  claim every at, link in @links { at < @sea.size or drains(@grid, @links, at, link) }
   // No neighbor offers a steeper way down than the one that a link takes.
   claim every link in @links {
     every other, at in @positions { is_no_steeper(@grid, @links, link, other, @links[at].level) }
   }
 
-// A link leaves the map at an open edge, or runs to an earlier link that's beside it and no higher.
-// It only runs on from an open edge if that takes it downhill.
+// The first links are the sea's. They're at sea level, and have nothing downstream.
+spec fn begins_with_sea(grid: Grid, links: [Link], sea: [u32]) -> Bool {
+  sea.size <= links.size and every at, link in links {
+    if at < sea.size {
+      link.cell == sea[at] and link.level == grid.sea_level and link.next is none
+    }
+  }
+}
+
+// A link on land leaves the map at an open edge, or runs to an earlier link that's beside it and no
+// higher. It only runs on from an open edge if that takes it downhill.
 pub spec fn drains(grid: Grid, links: [Link], at: Int, link: Link) -> Bool {
   next = link.next else return grid.is_open(link.cell)
   next < at <= links.size
@@ -61,11 +73,16 @@ pub spec fn Drainage.below(self, cell: Int) -> Int? {
   Int(@links[next].cell)
 }
 
-// A cell is dry, or else it's in a lake that's level with its way out and has no lower way out.
+pub spec fn Drainage.is_sea(self, cell: Int) -> Bool {
+  @positions.get(cell) is some(at) and at < @sea.size
+}
+
+// Land is dry, or else it's in a lake that's level with its way out and has no lower way out.
 pub spec fn Drainage.is_filled_right(self, cell: Int, height: Int) -> Bool {
   position = @positions.get(cell) else return false
   link = @links[position]
-  link.level == height
+  position < @sea.size
+    or link.level == height
     or (link.level > height
       and not @grid.is_open(cell)
       and link.next is some(next)
@@ -80,15 +97,11 @@ pub fn Drainage.of(grid: Grid, cells: [Ground]) -> Drainage {
   claim terminates
   claim never panics
   claim identical(result.grid, grid)
+  claim is_all_sea(grid, cells, result.sea) and is_whole_sea(grid, cells, result.sea)
   claim every cell, ground in cells { result.is_filled_right(cell, ground.height) }
 
   rising = by_height(cells)
-  var flood = Flood {
-    grid,
-    cells: proof_only(copy cells),
-    spots: cells.map(cell => Spot { level: cell.height, position: unlinked }),
-  }
-
+  var flood = Flood.new(grid, cells, find_sea(grid, cells))
   for at, (height, cell) in rising {
     invariant identical(flood.grid, grid) and identical(flood.cells, cells)
     invariant every done in 0..at { flood.is_accounted_for(rising[done].1) }
@@ -97,6 +110,8 @@ pub fn Drainage.of(grid: Grid, cells: [Ground]) -> Drainage {
         and flood.spots[rising[later].1] == Spot { level: rising[later].0, position: unlinked }
     }
 
+    // Such a cell is in the sea already, or else in a hollow.
+    if height < grid.sea_level { continue }
     if rising.get(at + lookahead) is some((_, soon)) { flood.prefetch_around(soon) }
 
     // Every way off a flat is found before any is followed, so that water takes the nearest.
@@ -111,7 +126,7 @@ pub fn Drainage.of(grid: Grid, cells: [Ground]) -> Drainage {
   flood.spread()
   proof covers_the_map(flood)
   positions = flood.spots.map(spot => spot.position)
-  Drainage { grid, links: take flood.links, positions }
+  Drainage { grid, links: take flood.links, positions, sea: take flood.sea }
 }
 
 // Each cell's height and number, from the lowest.

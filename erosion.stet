@@ -45,7 +45,7 @@ pub type Terrain { grid: Grid, cells: List<Ground>, starting_ground: Int, carrie
 pub data Ledger {
   removed: Int,      // The rock that has been cut away.
   deposited: Int,    // The sediment that lies on the map now.
-  carried_off: Int,  // What has left through the outlets.
+  carried_off: Int,  // What has left over the open edges.
 }
 
 pub fn Terrain.new(survey: Survey) -> Terrain fails Problem {
@@ -55,6 +55,7 @@ pub fn Terrain.new(survey: Survey) -> Terrain fails Problem {
   claim if succeeds {
     result.grid.width == survey.width
       and result.grid.size() == survey.heights.size
+      and result.grid.sea_level == (survey.sea_level else -(1 << 31))
       and every edge: Edge {
         result.grid.open_edges.has(edge) == survey.open_edges.has(edge)
       }
@@ -90,7 +91,7 @@ pub fn Terrain.age(edit self, steps: Size, habits: Habits = Habits {}) {
   for _ in 0..steps { @carried_off += aging.wear(edit @cells, @grid, habits) }
 }
 
-// The height of each cell's ground, which may be under a lake.
+// The height of each cell's ground, which may be under a lake or the sea.
 pub fn Terrain.heights(self) -> List<Int> { @cells.map(cell => Int(cell.height)) }
 
 // How much of each cell's height is sediment.
@@ -116,10 +117,14 @@ pub fn Terrain.waters(self) -> Waters {
   claim never panics
   claim identical(result.grid(), @grid)
 
-  // A cell is dry, or else it's in a lake that's level with its way out and has no lower way out.
+  // The sea is just the ground below sea level that's joined to an open edge.
+  claim result.has_the_sea_of(@cells)
+
+  // Land is dry, or else it's in a lake that's level with its way out and has no lower way out.
   claim every cell, height in @heights() {
     level = result.level(cell)
-    level == height
+    result.is_sea(cell)
+      or level == height
       or (level > height
         and not @grid.is_open(cell)
         and result.downstream(cell) is some(next)
@@ -130,7 +135,9 @@ pub fn Terrain.waters(self) -> Waters {
   }
 
   claim every cell in 0..@cells.size { result.flow(cell) == result.rain_through(cell, @cells) }
-  claim every cell, height in @heights() { result.depth(cell) == result.level(cell) - height }
+  claim every cell, height in @heights() {
+    result.depth(cell) == if result.is_sea(cell) { 0 } else { result.level(cell) - height }
+  }
 
   Waters.of(@grid, @cells)
 }

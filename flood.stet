@@ -2,7 +2,8 @@
 //
 // Imagine a tide rising from the open edges. Each cell is linked, as the tide reaches it, to a
 // neighbor that the tide has reached already, so the links can't form a loop. A hollow stays dry
-// until the tide comes over the lowest point of its rim, and that's the level of its lake.
+// until the tide comes over the lowest point of its rim, and that's the level of its lake. The
+// tide starts at sea level, with the sea's cells linked already.
 part of drainage
 
 type Position = u32 where it < max_cells
@@ -16,10 +17,11 @@ type Flood {
   grid: Grid,
   cells: ProofOnly<List<Ground>>,
   spots: List<Spot>,
-  tide: i32 = i32.min_value(),
-  links: List<Link> = [],
+  sea: List<u32>,
+  tide: i32,
+  links: List<Link>,
   // The positions of links that may have a flat or a hollow beside them.
-  shore: Deque<u32> = Deque(),
+  shore: Deque<u32>,
 }
   claim @spots.size == @grid.size() and @cells.size == @spots.size
   claim @links.size + @spots.count(spot => spot.position == unlinked) == @spots.size
@@ -34,7 +36,8 @@ type Flood {
       and @spots[link.cell].position == at
       and @spots[link.cell].level == link.level
   }
-  claim every at, link in @links { drains(@grid, @links, at, link) }
+  claim begins_with_sea(@grid, @links, @sea)
+  claim every at, link in @links { at < @sea.size or drains(@grid, @links, at, link) }
   claim every link in @links { is_steepest(@grid, @links, @spots, link) }
   claim every at in @shore.items() { at < @links.size and @links[at].level == @tide }
   // The tide has nowhere left to spread, except from the shore.
@@ -55,15 +58,29 @@ type Flood {
         and (spot.level >= @tide or is_enclosed(@grid, @spots, cell))
     }
   }
-  // A linked cell is dry, or else its water is held in on every side, up to the level of its way
-  // out.
-  claim every link in @links {
-    link.level == @cells[link.cell].height
+  // Linked land is dry, or else its water is held in on every side, up to the level of its way out.
+  claim every at, link in @links {
+    at < @sea.size
+      or link.level == @cells[link.cell].height
       or (link.level > @cells[link.cell].height
         and link.next is some(next)
         and @links[next].level == link.level
         and is_enclosed(@grid, @spots, link.cell))
   }
+
+// The whole sea begins on the shore, since it's a way off any flat at its level.
+fn Flood.new(grid: Grid, cells: [Ground], take sea: List<u32>) -> Flood {
+  tide = grid.sea_level
+  var spots = cells.map(cell => Spot { level: cell.height, position: unlinked })
+  var shore = Deque<u32>()
+  for at, cell in sea {
+    spots[cell] = Spot { level: tide, position: u32(at) }
+    shore.push_back(u32(at))
+  }
+
+  links = sea.map(cell => Link { cell, level: tide, next: none, run: 10 })
+  Flood { grid, cells: proof_only(copy cells), spots, sea, tide, links, shore }
+}
 
 fn Flood.prefetch_around(self, cell: Int) {
   for row in -1..=1 { @spots.prefetch(cell + row * @grid.width) }

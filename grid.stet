@@ -1,13 +1,17 @@
-// The shape of a map. Cells are numbered row by row, from 0 in the north-west corner.
+// The shape of a map, and where water may leave it. Cells are numbered row by row, from 0 in the
+// north-west corner.
 
 // With heights of 32 bits, this keeps any total of ground or water within an Int.
 pub const max_cells = 1 << 30
+
+// No ground is below this, so it's the sea level of a map that has none.
+pub const no_sea = i32.min_value()
 
 pub type Edge = north | east | south | west
 pub type Extent = Int where 1 <= it <= max_cells
 
 // `open_edges` is searched for cell after cell, so it has to stay short.
-pub data Grid { width: Extent, rows: Extent, open_edges: List<Edge> }
+pub data Grid { width: Extent, rows: Extent, open_edges: List<Edge>, sea_level: i32 }
   where width * rows <= max_cells, 1 <= open_edges.size <= 4
 
 pub fn Grid.size(self) -> Extent { @width * @rows }

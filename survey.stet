@@ -1,5 +1,5 @@
 // What a caller passes in, and the checks on it.
-import ./grid { Edge, Grid, max_cells }
+import ./grid { Edge, Grid, max_cells, no_sea }
 import ./ground { Ground }
 
 // A number for each cell. A `per_cell` list is in the same order as the heights.
@@ -14,6 +14,7 @@ pub data Survey {
   hardness: Layer = :everywhere(100),  // From 0 to 65,535. Twice as hard wears about half as fast.
   rainfall: Layer = :everywhere(100),  // From 0 to 65,535.
   fixed: List<Int> = [],  // The numbers of the cells that must keep their height.
+  sea_level: Int? = none,  // Of up to 32 bits. The sea comes in from the open edges.
 }
 
 pub type LayerName = hardness | rainfall
@@ -28,6 +29,7 @@ pub type Problem =
   | wrong_layer_size(LayerName)
   | layer_out_of_range(LayerName, Int)  // Holds the cell's number.
   | no_such_fixed_cell(Int)
+  | sea_level_out_of_range
 
 Problem is Shown {
   fn text(self) -> Text {
@@ -40,6 +42,7 @@ Problem is Shown {
       :wrong_layer_size(layer) => "the {layer.name} doesn't have one number for each cell"
       :layer_out_of_range(layer, cell) => "the {layer.name} of cell {cell} isn't from 0 to 65535"
       :no_such_fixed_cell(cell) => "the fixed cell {cell} isn't on the map"
+      :sea_level_out_of_range => "the sea level doesn't fit in 32 bits"
     }
   }
 }
@@ -52,6 +55,7 @@ pub spec fn is_sound(survey: Survey) -> Bool {
     and size % survey.width == 0
     and survey.open_edges.size > 0
     and (every height in survey.heights { -(1 << 31) <= height < 1 << 31 })
+    and (if survey.sea_level is some(level) { -(1 << 31) <= level < 1 << 31 })
     and fits(survey.hardness, size)
     and fits(survey.rainfall, size)
     and every cell in survey.fixed { 0 <= cell < size }
@@ -86,8 +90,9 @@ pub fn read_grid(survey: Survey) -> Grid fails Problem {
   if size % survey.width != 0 { fail :uneven_rows }
   if survey.open_edges.is_empty() { fail :no_open_edge }
 
+  sea_level = i32.of(survey.sea_level else no_sea) else fail :sea_level_out_of_range
   open_edges = Edge.all.filter(edge => survey.open_edges.has(edge))
-  Grid { width: survey.width, rows: size / survey.width, open_edges }
+  Grid { width: survey.width, rows: size / survey.width, open_edges, sea_level }
 }
 
 pub fn read_ground(survey: Survey) -> List<Ground> fails Problem {

@@ -4,28 +4,41 @@ import ./grid { Grid }
 import ./ground { Ground }
 import ./regions { Basin, Lake }
 import ./rivers { Stretch, covers, ends_right, find_rivers, is_joined_up, springs_of }
+import ./sea as seas { is_all_sea, is_whole_sea }
 
 // Where the water lies and runs at one moment. It doesn't change as its terrain goes on aging.
 // A method that takes a cell's number requires it to be on the map.
 pub type Waters {
   drainage: Drainage,
-  flows: List<Int>,  // These two are in the order of the drainage's links.
-  depths: List<u32>,
+  flows: List<Int>,   // These two are in the order of the drainage's links.
+  depths: List<u32>,  // Only lakes have a depth here.
 }
   claim @flows.size == @drainage.links.size and regions.are_depths(@drainage, @depths)
 
 internal fn Waters.of(grid: Grid, cells: [Ground]) -> Waters {
-  claim identical(result.grid(), grid)
+  claim identical(result.grid(), grid) and result.has_the_sea_of(cells)
   claim every cell, ground in cells { result.drainage.is_filled_right(cell, ground.height) }
   claim every cell in 0..cells.size { result.flow(cell) == result.rain_through(cell, cells) }
-  claim every cell, ground in cells { result.depth(cell) == result.level(cell) - ground.height }
+  claim every cell, ground in cells {
+    result.depth(cell) == if result.is_sea(cell) { 0 } else { result.level(cell) - ground.height }
+  }
 
   drainage = Drainage.of(grid, cells)
-  depths = drainage.links.map(link => u32(Int(link.level) - cells[link.cell].height))
+  depths = List.filled_by(drainage.links.size, at => {
+    link = drainage.links[at]
+    if at < drainage.sea.size { u32(0) } else { u32(Int(link.level) - cells[link.cell].height) }
+  })
+
   Waters { flows: drainage.flows(cells), depths, drainage }
 }
 
 internal spec fn Waters.grid(self) -> Grid { @drainage.grid }
+
+internal spec fn Waters.is_sea(self, cell: Int) -> Bool { @drainage.is_sea(cell) }
+
+internal spec fn Waters.has_the_sea_of(self, cells: [Ground]) -> Bool {
+  is_all_sea(@grid(), cells, @drainage.sea) and is_whole_sea(@grid(), cells, @drainage.sea)
+}
 
 // The total of the rain on every cell whose water reaches this one, each counted once.
 internal spec fn Waters.rain_through(self, cell: Int, cells: [Ground]) -> Int {
@@ -47,7 +60,7 @@ spec fn Waters.slope(self, from: Int, to: Int) -> Int {
   @grid().slope(from, to, @level(from) - @level(to))
 }
 
-// The neighbor that a cell's water runs to, or none if the water leaves the map there.
+// The neighbor that a cell's water runs to, or none in the sea or where it leaves the map.
 pub fn Waters.downstream(self, cell: Int) -> Int? {
   require 0 <= cell < @drainage.positions.size
   claim never panics
@@ -60,20 +73,23 @@ pub fn Waters.downstream(self, cell: Int) -> Int? {
   }
 
   claim if result is some(next) and @grid().is_open(cell) { @level(next) < @level(cell) }
+  claim if @is_sea(cell) { result is none }
   claim result == @drainage.below(cell)
 
   next = try @drainage.links[@drainage.positions[cell]].next
   Int(@drainage.links[next].cell)
 }
 
-// The cells that water passes through, from this one to its outlet.
+// The cells that water passes through, from this one to its first sea cell or its way off the map.
 pub fn Waters.route(self, cell: Int) -> List<Int> {
   require 0 <= cell < @drainage.positions.size
 
-  // Water gets from any cell to an open edge, from neighbor to neighbor, and never uphill.
+  // Water gets from any cell to the sea or an open edge, from neighbor to neighbor, and never
+  // uphill.
   claim terminates
   claim never panics
-  claim result.size > 0 and result[0] == cell and @grid().is_open(result[result.size - 1])
+  claim result.size > 0 and result[0] == cell
+  claim @is_sea(result[result.size - 1]) or @grid().is_open(result[result.size - 1])
   claim every step in 1..result.size {
     @downstream(result[step - 1]) == result[step]
       and @grid().touches(result[step - 1], result[step])
@@ -116,10 +132,11 @@ pub fn Waters.route(self, cell: Int) -> List<Int> {
   route
 }
 
-// The height of the lake over a cell, or of its ground if there's no lake.
+// The height of the lake or the sea over a cell, or else of its ground.
 pub fn Waters.level(self, cell: Int) -> Int {
   require 0 <= cell < @drainage.positions.size
   claim never panics
+  claim if @is_sea(cell) { result == @grid().sea_level }
 
   @drainage.links[@drainage.positions[cell]].level
 }
@@ -130,6 +147,23 @@ pub fn Waters.flow(self, cell: Int) -> Int {
   claim never panics
 
   @flows[@drainage.positions[cell]]
+}
+
+// The sea's cells, in order of their numbers.
+pub fn Waters.sea(self) -> List<Int> {
+  claim terminates
+  claim never panics
+  claim regions.are_in_order(result) and every cell in result { @is_sea(cell) }
+  claim every cell in 0..@grid().size() {
+    if @is_sea(cell) { result.has(cell) }
+  }
+
+  var cells = List<Int>()
+  for cell, at in @drainage.positions {
+    if at < @drainage.sea.size { cells.push(cell) }
+  }
+
+  cells
 }
 
 // Every lake, from the one that holds the most water. A hollow counts even if no rain falls on it.

@@ -2,12 +2,13 @@ import erosion { Survey, Terrain }
 import sim
 import tasks
 
-import ./maps { Sketch, all_cells, distance, is_on_open_edge, neighbors, rain_on }
+import ./maps { Sketch, all_cells, distance, is_on_open_edge, neighbors, rain_on, sea_of }
 
 // Drowns the whole map, and lets water run off wherever it can until none moves.
 fn settled_levels(survey: Survey) -> List<Int> {
   var levels = all_cells(survey).map(cell => {
-    if is_on_open_edge(survey, cell) { survey.heights[cell] } else { Int.max_value() }
+    surface = max(survey.heights[cell], survey.sea_level else Int.min_value())
+    if is_on_open_edge(survey, cell) { surface } else { Int.max_value() }
   })
 
   around = all_cells(survey).map(cell => neighbors(survey, cell))
@@ -22,18 +23,22 @@ fn settled_levels(survey: Survey) -> List<Int> {
 }
 
 test "hollows fill to where the water can run off" (sketch: Sketch) {
-  survey = sketch.survey()
+  survey = each(sketch.survey(), sketch.coast())
   waters = Terrain.new(survey).waters()
   expect all_cells(survey).map(cell => waters.level(cell)) == settled_levels(survey)
 }
 
-test "every cell drains to an open edge, with no loop and no step uphill" (sketch: Sketch) {
-  survey = sketch.survey()
+test "every cell drains to the sea or an open edge, with no loop and no step uphill" (
+  sketch: Sketch,
+) {
+  survey = each(sketch.survey(), sketch.coast())
   waters = Terrain.new(survey).waters()
+  sea = sea_of(survey)
   for cell in all_cells(survey) {
     route = waters.route(cell)
-    expect route[0] == cell and is_on_open_edge(survey, route[route.size - 1])
-    expect waters.downstream(route[route.size - 1]) is none
+    end = route[route.size - 1]
+    expect route[0] == cell and (sea.has(end) or is_on_open_edge(survey, end))
+    expect waters.downstream(end) is none
     expect Set.of(route).size == route.size
     if waters.downstream(cell) is some(next) {
       expect route[1] == next and neighbors(survey, cell).has(next)
@@ -43,7 +48,7 @@ test "every cell drains to an open edge, with no loop and no step uphill" (sketc
 }
 
 test "water takes the steepest way down" (sketch: Sketch) {
-  survey = sketch.survey()
+  survey = each(sketch.survey(), sketch.coast())
   waters = Terrain.new(survey).waters()
   for cell in all_cells(survey) {
     taken = waters.downstream(cell).map(next => slope(survey, waters, cell, next)) else 0
@@ -57,7 +62,7 @@ fn slope(survey: Survey, waters: erosion.Waters, from: Int, to: Int) -> Int {
 }
 
 test "a cell's flow is the rain on all the cells that drain through it" (sketch: Sketch) {
-  survey = sketch.survey()
+  survey = each(sketch.survey(), sketch.coast())
   waters = Terrain.new(survey).waters()
   var flows = List.filled(survey.heights.size, 0)
   for source in all_cells(survey) {

@@ -38,6 +38,33 @@ pub fn Sketch.survey(self) -> Survey {
   }
 }
 
+// The same map with a sea level, which is at or just above the height of one of its cells.
+pub fn Sketch.coast(self) -> Survey {
+  survey = @survey()
+  level = survey.heights[Int(@seed) / 2 % survey.heights.size] + @seed % 2
+  Survey { ..survey, sea_level: min(level, (1 << 31) - 1) }
+}
+
+// Widens the sea until no more cells belong to it.
+pub fn sea_of(survey: Survey) -> List<Int> {
+  level = survey.sea_level else return []
+  low = all_cells(survey).filter(cell => survey.heights[cell] < level)
+  var sea = List<Int>()
+  loop {
+    wider = low.filter(cell => {
+      is_on_open_edge(survey, cell) or neighbors(survey, cell).any(other => sea.has(other))
+    })
+
+    if wider == sea { return sea }
+    sea = wider
+  }
+}
+
+pub fn land_of(survey: Survey) -> List<Int> {
+  sea = sea_of(survey)
+  all_cells(survey).filter(cell => not sea.has(cell))
+}
+
 pub fn all_cells(survey: Survey) -> List<Int> { List.filled_by(survey.heights.size, cell => cell) }
 
 pub fn neighbors(survey: Survey, cell: Int) -> List<Int> {

@@ -1,5 +1,5 @@
 import erosion { Basin, Edge, Lake, Survey, Terrain }
-import ./maps { Sketch, all_cells, neighbors }
+import ./maps { Sketch, all_cells, land_of, neighbors }
 
 test "a crater fills to the notch in its rim" {
   heights = [[9, 9, 9, 9], [9, 1, 3, 9], [9, 9, 6, 9], [9, 9, 2, 9]].flat_map(row => copy row[..])
@@ -29,10 +29,10 @@ test "of two equal lakes, the one with the lowest cell comes first" {
 }
 
 test "the lakes are the connected pieces of the flooded ground" (sketch: Sketch) {
-  survey = sketch.survey()
+  survey = each(sketch.survey(), sketch.coast())
   waters = Terrain.new(survey).waters()
   lakes = waters.lakes()
-  flooded = all_cells(survey).filter(cell => waters.level(cell) > survey.heights[cell])
+  flooded = land_of(survey).filter(cell => waters.level(cell) > survey.heights[cell])
   expect lakes.flat_map(lake => lake.cells).sorted() == flooded
   expect lakes.map(lake => (-lake.volume, lake.cells[0])).is_sorted()
 

@@ -15,6 +15,7 @@ test "the defaults are those that README.md gives" {
     hardness: :everywhere(100),
     rainfall: :everywhere(100),
     fixed: [],
+    sea_level: none,
   }
 }
 
@@ -28,6 +29,14 @@ test "a map has to be a rectangle with a way out" {
 test "a height has to fit in 32 bits" {
   height = each(1 << 31, -(1 << 31) - 1)
   expect Terrain.new(Survey { width: 2, heights: [0, height] }) fails :height_out_of_range(1)
+}
+
+test "a sea level has to fit in 32 bits" {
+  (fits, too_far) = each((2_147_483_647, 2_147_483_648), (-2_147_483_648, -2_147_483_649))
+  survey = Survey { width: 3, heights: [30, 20, 10], open_edges: [:east] }
+  _ = Terrain.new(Survey { ..survey, sea_level: fits })
+  expect Terrain.new(Survey { ..survey, sea_level: too_far }) fails :sea_level_out_of_range
+  expect "{Problem.sea_level_out_of_range}" == "the sea level doesn't fit in 32 bits"
 }
 
 test "a layer needs one number for each cell" {
