@@ -77,6 +77,17 @@ pub spec fn Drainage.is_sea(self, cell: Int) -> Bool {
   @positions.get(cell) is some(at) and at < @sea.size
 }
 
+// Like a link's `next`, but a mouth has none, since basins and rivers end there.
+pub fn Drainage.next_on_land(self, link: Link) -> u32? {
+  if link.next is some(next) and next >= @sea.size { next } else { none }
+}
+
+// Like `below`, but a mouth has none.
+pub spec fn Drainage.land_below(self, cell: Int) -> Int? {
+  next = try @below(cell)
+  if @is_sea(next) { none } else { next }
+}
+
 // Land is dry, or else it's in a lake that's level with its way out and has no lower way out.
 pub spec fn Drainage.is_filled_right(self, cell: Int, height: Int) -> Bool {
   position = @positions.get(cell) else return false

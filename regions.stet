@@ -9,7 +9,7 @@ pub data Lake {
   cells: List<Int>,  // In order of their numbers.
 }
 
-// All the land and lakes whose water leaves the map at one cell.
+// All the land and lakes whose water leaves the map, or runs into the sea, from one cell.
 pub data Basin {
   outlet: Int,
   cells: List<Int>,  // In order of their numbers, and including the outlet.
@@ -120,11 +120,15 @@ pub fn find_lakes(drainage: Drainage, depths: [u32]) -> List<Lake> {
   lakes
 }
 
-// A basin's water leaves the map at its outlet, and all of its cells drain there.
+// A basin's water leaves the map or enters the sea from its outlet. All of its cells are land, and
+// drain there.
 pub spec fn is_basin(drainage: Drainage, basin: Basin) -> Bool {
   0 <= basin.outlet < drainage.grid.size()
-    and drainage.below(basin.outlet) is none
-    and every cell in basin.cells { drainage.drains_through(cell, basin.outlet) }
+    and not drainage.is_sea(basin.outlet)
+    and drainage.land_below(basin.outlet) is none
+    and every cell in basin.cells {
+      not drainage.is_sea(cell) and drainage.drains_through(cell, basin.outlet)
+    }
 }
 
 pub fn find_basins(drainage: Drainage) -> List<Basin> {
@@ -134,7 +138,7 @@ pub fn find_basins(drainage: Drainage) -> List<Basin> {
   claim every basin in result { is_basin(drainage, basin) and are_in_order(basin.cells) }
   claim result.all_distinct(basin => basin.outlet)
   claim every cell in 0..drainage.grid.size() {
-    any basin in result { basin.cells.has(cell) }
+    drainage.is_sea(cell) or any basin in result { basin.cells.has(cell) }
   }
 
   links = drainage.links
@@ -145,12 +149,13 @@ pub fn find_basins(drainage: Drainage) -> List<Basin> {
     }
 
     invariant every cell, basin in basin_of_cell {
-      if drainage.positions[cell] < at {
+      if drainage.sea.size <= drainage.positions[cell] < at {
         0 <= basin < basins.size and drainage.drains_through(cell, basins[basin].outlet)
       }
     }
 
-    if link.next is some(next) {
+    if at < drainage.sea.size { continue }
+    if drainage.next_on_land(link) is some(next) {
       basin_of_cell[link.cell] = basin_of_cell[links[next].cell]
     } else {
       basin_of_cell[link.cell] = basins.size
@@ -163,7 +168,7 @@ pub fn find_basins(drainage: Drainage) -> List<Basin> {
       are_in_order(each_basin.cells) and every earlier in each_basin.cells { earlier < cell }
     }
 
-    basins[basin].cells.push(cell)
+    if drainage.positions[cell] >= drainage.sea.size { basins[basin].cells.push(cell) }
   }
 
   basins.sort_by(basin => (-basin.cells.size, basin.outlet))

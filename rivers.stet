@@ -4,7 +4,7 @@ import ./drainage {
 }
 
 // A piece of river that no tributary joins along the way. It begins at a source or a confluence,
-// and ends just above the next confluence, or at an outlet.
+// and ends just above the next confluence, or at an outlet, such as a mouth.
 pub data Stretch {
   cells: List<Int>,  // In the order that the water passes them.
   joins: Int?,  // The position in the network of the stretch that it runs into, if any.
@@ -31,7 +31,8 @@ fn Inflow.add(edit self, river: Inflow) {
 // A stretch begins wherever there's a river that isn't just one river carrying on.
 fn Inflow.is_head(self) -> Bool { @sources > 0 and @rivers != 1 }
 
-// A link is out of any lake, and has enough water for a stream.
+// A link is out of any lake, and has enough water for a stream. One that rose in the sea would
+// reach no land, so the sea is only left out when the stretches are traced.
 spec fn can_rise(flows: [Int], depths: [u32], min_flow: Int, at: Int) -> Bool {
   flows.get(at) is some(flow) and flow >= min_flow and depths.get(at) == 0
 }
@@ -49,12 +50,12 @@ pub spec fn springs_of(drainage: Drainage, flows: [Int], depths: [u32], min_flow
     .map(at => if rises(drainage, flows, depths, min_flow, at) { 1 } else { 0 })
 }
 
-// A stretch's cells follow the water, which then leaves the map or begins the stretch that it
-// joins.
+// A stretch's cells follow the water, which then leaves the map, enters the sea or begins the
+// stretch that it joins.
 pub spec fn is_joined_up(drainage: Drainage, network: [Stretch], stretch: Stretch) -> Bool {
   last = stretch.cells.last() else return false
   follows_the_water(drainage, stretch.cells)
-    and if drainage.below(last) is some(next) {
+    and if drainage.land_below(last) is some(next) {
       stretch.joins is some(rank)
         and network.get(rank) is some(joined)
         and joined.cells.first() == next
@@ -63,12 +64,12 @@ pub spec fn is_joined_up(drainage: Drainage, network: [Stretch], stretch: Stretc
     }
 }
 
-// A stretch has the flow of its last cell, and only ends on the map where more streams come in.
+// A stretch has the flow of its last cell, and only ends inland where more streams come in.
 pub spec fn ends_right(drainage: Drainage, flows: [Int], springs: [Int], stretch: Stretch) -> Bool {
   last = stretch.cells.last() else return false
   at = drainage.positions.get(last) else return false
   flows.get(at) == stretch.flow
-    and if drainage.links[at].next is some(next) {
+    and if drainage.next_on_land(drainage.links[at]) is some(next) {
       drainage.gathers(springs, next) > stretch.sources
     }
 }
@@ -94,6 +95,7 @@ pub fn find_rivers(
   claim every stretch in result {
     every cell in stretch.cells {
       drainage.positions.get(cell) is some(at)
+        and not drainage.is_sea(cell)
         and stretch.sources == drainage.gathers(springs, at) > 0
     }
   }
@@ -103,11 +105,11 @@ pub fn find_rivers(
   claim every stretch in result { ends_right(drainage, flows, springs, stretch) }
   claim result.all_distinct(stretch => stretch.cells.first())
   claim every at, link in drainage.links {
-    if drainage.gathers(springs, at) > 0 { covers(result, link.cell) }
+    if at >= drainage.sea.size and drainage.gathers(springs, at) > 0 { covers(result, link.cell) }
   }
 
   inflows = add_up_inflows(drainage, flows, depths, min_flow)
-  heads = rank_heads(drainage.links, inflows)
+  heads = rank_heads(drainage, inflows)
   ranks = Map.of_pairs(List.filled_by(heads.size, rank => (heads[rank], rank)))
   network = heads.map(head => follow(drainage, flows, inflows, ranks, head))
 
@@ -203,12 +205,15 @@ fn add_up_inflows(drainage: Drainage, flows: [Int], depths: [u32], min_flow: Int
 }
 
 // The position of each stretch's first link, from the one with the most sources.
-fn rank_heads(links: [Link], inflows: [Inflow]) -> List<Int> {
-  proved require inflows.size == links.size
-  claim every head in result { 0 <= head < inflows.size and inflows[head].is_head() }
+fn rank_heads(drainage: Drainage, inflows: [Inflow]) -> List<Int> {
+  proved require inflows.size == drainage.links.size
+  claim every head in result {
+    drainage.sea.size <= head < inflows.size and inflows[head].is_head()
+  }
+
   claim result.all_distinct(head => head)
   claim every at, inflow in inflows {
-    if inflow.is_head() { result.has(at) }
+    if at >= drainage.sea.size and inflow.is_head() { result.has(at) }
   }
 
   claim every rank in 1..result.size {
@@ -217,10 +222,10 @@ fn rank_heads(links: [Link], inflows: [Inflow]) -> List<Int> {
 
   var heads = List<Int>()
   for at, inflow in inflows {
-    if inflow.is_head() { heads.push(at) }
+    if at >= drainage.sea.size and inflow.is_head() { heads.push(at) }
   }
 
-  heads.sort_by(at => (-Int(inflows[at].sources), links[at].cell))
+  heads.sort_by(at => (-Int(inflows[at].sources), drainage.links[at].cell))
   heads
 }
 
@@ -233,32 +238,36 @@ fn follow(
   head: Int,
 ) -> Stretch {
   proved require are_handed_on(drainage, inflows, 0)
-  proved require 0 <= head < inflows.size and inflows[head].sources > 0
+  proved require drainage.sea.size <= head < inflows.size and inflows[head].sources > 0
   proved require flows.size == inflows.size and every at, inflow in inflows {
-    if inflow.is_head() { ranks.has(at) }
+    if at >= drainage.sea.size and inflow.is_head() { ranks.has(at) }
   }
 
   claim never panics
   claim result.sources == inflows[head].sources
   claim result.cells.size > 0 and result.cells[0] == drainage.links[head].cell
   claim follows_the_water(drainage, result.cells) and is_whole(drainage, inflows, result)
-  claim if drainage.below(result.cells[result.cells.size - 1]) is some(next) {
+  claim if drainage.land_below(result.cells[result.cells.size - 1]) is some(next) {
     result.joins is some(rank) and ranks.get(drainage.positions[next]) == rank
   } else {
     result.joins is none
   }
 
   claim every cell in result.cells {
-    drainage.positions.get(cell) is some(at) and inflows[at].sources == result.sources
+    drainage.positions.get(cell) is some(at)
+      and at >= drainage.sea.size
+      and inflows[at].sources == result.sources
   }
 
   claim drainage.positions.get(result.cells[result.cells.size - 1]) is some(end)
     and result.flow == flows[end]
-    and if drainage.links[end].next is some(next) { inflows[next].sources > result.sources }
+    and if drainage.next_on_land(drainage.links[end]) is some(next) {
+      inflows[next].sources > result.sources
+    }
 
   links = drainage.links
   var cells: List<Int> = [links[head].cell], last = head
-  while links[last].next is some(next) and inflows[next].rivers == 1 {
+  while drainage.next_on_land(links[last]) is some(next) and inflows[next].rivers == 1 {
     decreases last
     invariant 0 <= last < inflows.size and inflows[last].sources == inflows[head].sources
     invariant cells.size > 0
@@ -273,7 +282,7 @@ fn follow(
   Inflow { sources, order, .. } = inflows[head]
   Stretch {
     cells,
-    joins: links[last].next.map(next => ranks[next]),
+    joins: drainage.next_on_land(links[last]).map(next => ranks[next]),
     sources,
     order,
     flow: flows[last],

@@ -183,7 +183,7 @@ pub fn Waters.lakes(self) -> List<Lake> {
   regions.find_lakes(@drainage, @depths)
 }
 
-// Every drainage basin, from the one with the most cells. Each cell is in exactly one.
+// Every drainage basin, from the one with the most cells. Each land cell is in exactly one.
 pub fn Waters.basins(self) -> List<Basin> {
   claim terminates
   claim never panics
@@ -192,7 +192,7 @@ pub fn Waters.basins(self) -> List<Basin> {
   claim every basin in result { regions.are_in_order(basin.cells) }
   claim result.all_distinct(basin => basin.outlet)
   claim every cell in 0..@grid().size() {
-    any basin in result { basin.cells.has(cell) }
+    @is_sea(cell) or any basin in result { basin.cells.has(cell) }
   }
 
   regions.find_basins(@drainage)
@@ -211,9 +211,13 @@ pub fn Waters.rivers(self, min_flow: Int) -> List<Stretch> {
 
   claim every rank in 1..result.size { result[rank - 1].sources >= result[rank].sources }
 
-  // No part of a stream is left out, and each stretch runs into the one that it says it joins.
+  // Just the sea is left out of a stream, and each stretch runs into the one that it says it joins.
+  claim every stretch in result {
+    every cell in stretch.cells { not @is_sea(cell) }
+  }
+
   claim every cell in 0..@grid().size() {
-    if @streams_through(cell, min_flow) > 0 { covers(result, cell) }
+    if not @is_sea(cell) and @streams_through(cell, min_flow) > 0 { covers(result, cell) }
   }
 
   claim every stretch in result { is_joined_up(@drainage, result, stretch) }

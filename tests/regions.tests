@@ -1,5 +1,5 @@
 import erosion { Basin, Edge, Lake, Survey, Terrain }
-import ./maps { Sketch, all_cells, land_of, neighbors }
+import ./maps { Sketch, land_of, neighbors }
 
 test "a crater fills to the notch in its rim" {
   heights = [[9, 9, 9, 9], [9, 1, 3, 9], [9, 9, 6, 9], [9, 9, 2, 9]].flat_map(row => copy row[..])
@@ -63,13 +63,13 @@ test "of two equal basins, the one whose outlet has the lowest number comes firs
 }
 
 test "each cell is in the basin of the outlet that it drains to" (sketch: Sketch) {
-  survey = sketch.survey()
+  survey = each(sketch.survey(), sketch.coast())
   waters = Terrain.new(survey).waters()
-  basins = waters.basins()
-  expect basins.flat_map(basin => basin.cells).sorted() == all_cells(survey)
+  (basins, land) = (waters.basins(), land_of(survey))
+  expect basins.flat_map(basin => basin.cells).sorted() == land
   expect basins.map(basin => (-basin.cells.size, basin.outlet)).is_sorted()
   for basin in basins {
     expect basin.cells
-      == all_cells(survey).filter(cell => waters.route(cell).last() == basin.outlet)
+      == land.filter(cell => waters.route(cell).last_where(on => land.has(on)) == basin.outlet)
   }
 }

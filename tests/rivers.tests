@@ -1,5 +1,5 @@
 import erosion { Stretch, Survey, Terrain }
-import ./maps { Sketch, all_cells }
+import ./maps { Sketch, land_of }
 
 // Rain falls on the three peaks. The two in the north meet first, and the third joins lower down.
 fn three_streams() -> Survey {
@@ -41,17 +41,20 @@ test "a long valley counts hundreds of streams" {
 }
 
 test "the network agrees with following each stream from its source" (sketch: Sketch) {
-  survey = sketch.survey()
+  survey = each(sketch.survey(), sketch.coast())
   min_flow = each(0, 150, 70_000)
   waters = Terrain.new(survey).waters()
   rivers = waters.rivers(min_flow)
 
-  wet = all_cells(survey).filter(cell => {
+  land = land_of(survey)
+  wet = land.filter(cell => {
     waters.flow(cell) >= min_flow and waters.level(cell) == survey.heights[cell]
   })
 
   below_wet = Set.of(wet.flat_map(cell => copy waters.route(cell)[1..]))
-  streams = wet.filter(cell => not below_wet.has(cell)).map(source => waters.route(source))
+  streams = wet
+    .filter(cell => not below_wet.has(cell))
+    .map(source => waters.route(source).filter(cell => land.has(cell)))
   expect rivers.flat_map(stretch => stretch.cells).sorted()
     == Set.of(streams.flat_map(stream => stream)).keys().sorted()
   expect rivers.map(stretch => (-stretch.sources, stretch.cells[0])).is_sorted()
@@ -64,7 +67,8 @@ test "the network agrees with following each stream from its source" (sketch: Sk
     last = stretch.cells[stretch.cells.size - 1]
     expect waters.route(stretch.cells[0]).first_items(stretch.cells.size) == stretch.cells
     expect stretch.flow == waters.flow(last)
-    expect stretch.joins.map(below => rivers[below].cells[0]) == waters.downstream(last)
+    expect stretch.joins.map(below => rivers[below].cells[0])
+      == if waters.downstream(last) is some(next) and land.has(next) { next } else { none }
 
     orders = rivers.filter(other => other.joins == rank).map(other => other.order)
     highest = orders.max() else 1

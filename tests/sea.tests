@@ -1,4 +1,4 @@
-import erosion { Lake, Survey, Terrain }
+import erosion { Basin, Lake, Stretch, Survey, Terrain }
 import ./maps { Sketch, all_cells, sea_of }
 
 // One row of cells, which is open to the east.
@@ -67,4 +67,25 @@ test "land on an open edge is an outlet, unless the sea beside it is lower" {
   (height, length) = each((0, 1), (1, 2))
   waters = Terrain.new(Survey { ..coast([height, -5]), open_edges: [:north] }).waters()
   expect waters.route(0) == [0, 1][..length]
+}
+
+test "a basin and a river end at their mouth" {
+  waters = Terrain.new(coast_with_a_hollow()).waters()
+  expect waters.basins() == [Basin { outlet: 3, cells: [0, 1, 2, 3] }]
+  expect waters.rivers(100)
+    == [Stretch { cells: [0, 1, 2, 3], joins: none, sources: 1, order: 1, flow: 400 }]
+}
+
+test "mouths that run into the same sea cell keep their own basins and rivers" {
+  waters = Terrain.new(cove(-900)).waters()
+  mouths = [0, 1, 2, 3, 5, 6, 7]
+  expect waters.basins() == mouths.map(mouth => Basin { outlet: mouth, cells: [mouth] })
+  expect waters.rivers(100)
+    == mouths.map(mouth => Stretch { cells: [mouth], joins: none, sources: 1, order: 1, flow: 100 })
+}
+
+test "a map that's all sea has no lakes, basins or rivers" {
+  waters = Terrain.new(coast([30, 20, 10], 2_147_483_647)).waters()
+  expect waters.sea() == [0, 1, 2]
+  expect waters.lakes().is_empty() and waters.basins().is_empty() and waters.rivers(100).is_empty()
 }
