@@ -58,7 +58,8 @@ None.
 - A route ends at its first sea cell, which has nothing downstream. That cell's flow counts it.
 - A land cell that runs straight into the sea is a mouth. It's the outlet of its own basin, and a
   stretch that reaches it ends there and joins nothing.
-- Water cuts no lower than sea level, anywhere.
+- Water cuts no lower than sea level, anywhere. An outlet's sediment is cut toward its rock or the
+  sea level, whichever is higher.
 - Ground at or below sea level doesn't creep. Higher ground creeps onto any neighbor below sea level
   as if that neighbor stood at sea level.
 - A load that enters the sea travels on through neighboring sea cells to an open edge. In a step,

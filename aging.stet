@@ -2,8 +2,8 @@
 import ./drainage { Drainage, Link, lookahead }
 import ./grid { Grid, max_cells }
 import ./ground {
-  Current, Ground, Habits, Share, Span, keeps_fixed, keeps_rock, max_flow, max_total, only_wears,
-  total_height,
+  Current, Ground, Habits, Share, Span, keeps_fixed, keeps_low_ground, keeps_rock, max_flow,
+  max_total, only_wears, total_height,
 }
 
 // The water over one link.
@@ -39,22 +39,24 @@ pub fn wear(edit cells: [Ground], grid: Grid, habits: Habits) -> Int {
   claim terminates
   claim never panics
   claim total_height(cells) + result == total_height(old cells) and result >= 0
+  claim keeps_low_ground(old cells, cells, grid.sea_level)
   claim keeps_fixed(old cells, cells) and only_wears(old cells, cells)
   claim every span: Span {
     if span.holds(old cells) { span.holds(cells) }
   }
 
-  creep(edit cells, grid.width, habits)
+  creep(edit cells, grid.width, grid.sea_level, habits)
   drainage = Drainage.of(grid, cells)
   flows = drainage.flows(cells)
-  var waters = cut_beds(edit cells, drainage.links, flows, habits)
+  var waters = cut_beds(edit cells, drainage.links, flows, grid.sea_level, habits)
   carry_loads(edit cells, edit waters, drainage.links, flows, habits)
 }
 
 // Without this, every stream would cut a slot that's one cell wide.
-fn creep(edit cells: [Ground], width: Int, habits: Habits) {
+fn creep(edit cells: [Ground], width: Int, sea_level: i32, habits: Habits) {
   proved require width > 0
   claim never panics
+  claim keeps_low_ground(old cells, cells, sea_level)
   claim total_height(cells) == total_height(old cells)
   claim keeps_fixed(old cells, cells) and only_wears(old cells, cells)
   claim every span: Span {
@@ -72,8 +74,10 @@ fn creep(edit cells: [Ground], width: Int, habits: Habits) {
       if span.holds(old cells) { span.holds_heights(cells) }
     }
 
-    if cell % width > 0 { creep_between(edit cells, shares, cell - 1, cell) }
-    if cell >= width { creep_between(edit cells, shares, cell - width, cell) }
+    if cell % width > 0 { creep_between(edit cells, shares, cell - 1, cell, sea_level) }
+    if cell >= width {
+      creep_between(edit cells, shares, cell - width, cell, sea_level)
+    }
   }
 
   // This waits until every cell has both given and received. Otherwise the slopes that give first
@@ -85,11 +89,12 @@ fn creep(edit cells: [Ground], width: Int, habits: Habits) {
   }
 }
 
-fn creep_between(edit cells: [Ground], shares: [Share], first: Int, second: Int) {
+fn creep_between(edit cells: [Ground], shares: [Share], first: Int, second: Int, sea_level: i32) {
   proved require 0 <= first < second < cells.size and shares.size == cells.size
   claim never panics
   claim total_height(cells) == total_height(old cells)
   claim keeps_fixed(old cells, cells) and keeps_rock(old cells, cells)
+  claim keeps_low_ground(old cells, cells, sea_level)
   claim every span: Span {
     if span.holds_heights(old cells) { span.holds_heights(cells) }
   }
@@ -100,16 +105,26 @@ fn creep_between(edit cells: [Ground], shares: [Share], first: Int, second: Int)
     (second, first)
   }
 
-  cells.edit_two(upper, lower, (edit high, edit low) => high.creep_onto(edit low, shares[upper]))
+  cells.edit_two(upper, lower, (edit high, edit low) => {
+    high.creep_onto(edit low, shares[upper], sea_level)
+  })
 }
 
 // Going upstream lets a cell be cut toward where the next one is now, and lets a lake fall as its
-// spill point is cut. An outlet has nothing below it, so it only loses its sediment.
-fn cut_beds(edit cells: [Ground], links: [Link], flows: [Int], habits: Habits) -> List<Water> {
+// spill point is cut. An outlet has nothing below it, so it only loses its sediment. No route ends
+// below sea level, so nothing upstream is cut below that either.
+fn cut_beds(
+  edit cells: [Ground],
+  links: [Link],
+  flows: [Int],
+  sea_level: i32,
+  habits: Habits,
+) -> List<Water> {
   proved require are_sound(links, flows, cells.size)
   claim never panics
   claim total_height(cells) + total_load(result) == total_height(old cells)
   claim keeps_fixed(old cells, cells) and only_wears(old cells, cells) and result.size == links.size
+  claim keeps_low_ground(old cells, cells, sea_level)
   claim every water in result { water.load >= 0 }
   claim every span: Span {
     if span.holds(old cells) { span.holds(cells) and are_within(result, span) }
@@ -119,7 +134,7 @@ fn cut_beds(edit cells: [Ground], links: [Link], flows: [Int], habits: Habits) -
   for at, link in links {
     if links.get(at + lookahead) is some(soon) { cells.prefetch(soon.cell) }
     edit ground = cells[link.cell]
-    toward = link.next.map(next => waters[next].surface) else ground.rock
+    toward = link.next.map(next => waters[next].surface) else max(ground.rock, sea_level)
     load = ground.cut(Current { flow: flows[at], run: link.run, toward }, habits)
     surface = max(ground.height, toward)
     waters.push(Water { load, surface, ceiling: surface })

@@ -5,7 +5,9 @@ pub module
 
 import ./aging
 import ./grid as grids { Grid }
-import ./ground as grounds { Ground, Span, keeps_fixed, max_total, only_wears, total_height }
+import ./ground as grounds {
+  Ground, Span, keeps_fixed, keeps_low_ground, max_total, only_wears, total_height,
+}
 import ./regions
 import ./rivers
 import ./survey as surveys
@@ -28,6 +30,8 @@ pub type Terrain { grid: Grid, cells: List<Ground>, starting_ground: Int, carrie
   claim total_height(@cells) + @carried_off == @starting_ground
   // Fixed cells never change height.
   claim every method { keeps_fixed(old @cells, @cells) }
+  // Land never sinks, and the seabed is never cut.
+  claim every method { keeps_low_ground(old @cells, @cells, @grid.sea_level) }
   // Bedrock never rises, and the hardness and the rain stay as they were surveyed.
   claim every method { only_wears(old @cells, @cells) }
   claim every ground in @cells { ground.rock <= ground.height }

@@ -39,6 +39,12 @@ pub spec fn keeps_fixed(before: [Ground], after: [Ground]) -> Bool {
   }
 }
 
+// No cell is below both its former height and the sea level.
+pub spec fn keeps_low_ground(before: [Ground], after: [Ground], sea_level: Int) -> Bool {
+  after.size == before.size
+    and every at in 0..before.size { after[at].height >= min(Int(before[at].height), sea_level) }
+}
+
 // Each cell keeps its hardness and its rain, and its bedrock neither rises nor comes above ground.
 pub spec fn only_wears(before: [Ground], after: [Ground]) -> Bool {
   after.size == before.size and every at in 0..before.size {
@@ -115,9 +121,10 @@ pub fn Ground.creeping_share(self, habits: Habits) -> Share {
   Share(min(share, parts_per_unit / 4))
 }
 
-// Moves some ground onto a lower neighbor. The caller lowers the bedrock afterward.
-pub fn Ground.creep_onto(edit self, edit lower: Ground, share: Share) {
-  drop = Int(@height) - lower.height
+// Moves some ground onto a lower neighbor, which counts as no lower than sea level. The caller
+// lowers the bedrock afterward.
+pub fn Ground.creep_onto(edit self, edit lower: Ground, share: Share, sea_level: i32) {
+  drop = Int(@height) - max(lower.height, sea_level)
   if drop < 2 or @is_fixed or lower.is_fixed { return }
   lower.height = i32(lower.height + @loosen(drop * share))
 }

@@ -22,6 +22,11 @@ pub fn age_many_times(survey: Survey, calls: [(Size, Habits)]) -> Terrain {
     }
   }
 
+  // No ground is taken from below the survey's sea level.
+  claim if succeeds and survey.sea_level is some(level) {
+    every cell, height in survey.heights { result.heights()[cell] >= min(height, level) }
+  }
+
   // No cell has less than no sediment, and the bedrock under it is no higher than it was surveyed.
   claim if succeeds {
     every cell, height in survey.heights {

@@ -30,7 +30,7 @@ fn diagonal(top: Int, middle: Int, bottom: Int) -> Survey {
 }
 
 test "the ledger balances, and agrees with the map" (sketch: Sketch, steps: Steps, habits: Habits) {
-  survey = sketch.survey()
+  survey = each(sketch.survey(), sketch.coast())
   terrain = aged(survey, steps, habits)
   Ledger { removed, deposited, carried_off } = terrain.ledger()
   expect removed == deposited + carried_off
@@ -45,7 +45,7 @@ test "the ledger balances, and agrees with the map" (sketch: Sketch, steps: Step
 }
 
 test "fixed cells keep their height" (sketch: Sketch, steps: Steps, habits: Habits) {
-  survey = sketch.survey()
+  survey = each(sketch.survey(), sketch.coast())
   heights = aged(survey, steps, habits).heights()
   expect survey.fixed.all(cell => heights[cell] == survey.heights[cell])
 }
@@ -55,20 +55,21 @@ test "no spike or pit goes beyond the original heights" (
   steps: Steps,
   habits: Habits,
 ) {
-  survey = sketch.survey()
+  survey = each(sketch.survey(), sketch.coast())
   for height in aged(survey, steps, habits).heights() {
     expect survey.heights.any(low => low <= height) and survey.heights.any(high => high >= height)
   }
 }
 
 test "aging in two calls is the same as in one" (sketch: Sketch, first: Steps, second: Steps) {
-  var terrain = aged(sketch.survey(), first, Habits {})
+  survey = each(sketch.survey(), sketch.coast())
+  var terrain = aged(survey, first, Habits {})
   terrain.age(second)
-  expect terrain.heights() == aged(sketch.survey(), first + second, Habits {}).heights()
+  expect terrain.heights() == aged(survey, first + second, Habits {}).heights()
 }
 
 test "without rain nothing changes" (sketch: Sketch) {
-  survey = Survey { ..sketch.survey(), rainfall: :everywhere(0) }
+  survey = Survey { ..each(sketch.survey(), sketch.coast()), rainfall: :everywhere(0) }
   expect aged(survey, 3, Habits {}).heights() == survey.heights
 }
 

@@ -32,13 +32,20 @@ fn PlainTerrain.step(edit self) {
 
   waters = Terrain.new(Survey { ..@survey, heights: @heights }).waters()
   for cell in 0..@heights.size {
-    if waters.downstream(cell) is none { @carried_off += @wash(waters, cell, @rock[cell]).load }
+    if waters.downstream(cell) is none {
+      @carried_off += @wash(waters, cell, @at_least_sea_level(@rock[cell])).load
+    }
   }
+}
+
+fn PlainTerrain.at_least_sea_level(self, height: Int) -> Int {
+  if @survey.sea_level is some(level) and height < level { level } else { height }
 }
 
 fn PlainTerrain.creep(edit self, a: Int, b: Int) {
   (high, low) = if @heights[a] < @heights[b] { (b, a) } else { (a, b) }
-  drop = @heights[high] - @heights[low]
+  if @survey.sea_level is some(level) and @heights[high] <= level { return }
+  drop = @heights[high] - @at_least_sea_level(@heights[low])
   if drop <= 1 or @survey.fixed.has(a) or @survey.fixed.has(b) { return }
 
   share = stream_power(rain_on(@survey, high), 10, hardness_of(@survey, high)) * @habits.creep / 10
@@ -119,7 +126,7 @@ test "each step moves just the ground that the plain version does" (
   steps: Steps,
   odd_habits: Habits,
 ) {
-  (survey, habits) = (sketch.survey(), each(Habits {}, odd_habits))
+  (survey, habits) = (each(sketch.survey(), sketch.coast()), each(Habits {}, odd_habits))
   var terrain = Terrain.new(survey), plain = PlainTerrain.new(survey, habits)
   for _ in 0..steps {
     terrain.age(1, habits)

@@ -1,5 +1,13 @@
-import erosion { Basin, Lake, Stretch, Survey, Terrain }
+import erosion { Basin, Habits, Lake, Ledger, Stretch, Survey, Terrain }
 import ./maps { Sketch, all_cells, sea_of }
+
+type Steps = Int where 1 <= it <= 20
+
+fn aged(survey: Survey, steps: Size, habits: Habits = Habits {}) -> Terrain {
+  var terrain = Terrain.new(survey)
+  terrain.age(steps, habits)
+  terrain
+}
 
 // One row of cells, which is open to the east.
 fn coast(heights: [Int], sea_level: Int? = 0) -> Survey {
@@ -88,4 +96,75 @@ test "a map that's all sea has no lakes, basins or rivers" {
   waters = Terrain.new(coast([30, 20, 10], 2_147_483_647)).waters()
   expect waters.sea() == [0, 1, 2]
   expect waters.lakes().is_empty() and waters.basins().is_empty() and waters.rivers(100).is_empty()
+}
+
+test "no step takes ground from below sea level" (sketch: Sketch, steps: Steps, habits: Habits) {
+  survey = sketch.coast()
+  level = survey.sea_level else panic("a coast has a sea level")
+  var terrain = Terrain.new(survey)
+  for _ in 0..steps {
+    before = terrain.heights()
+    terrain.age(1, habits)
+    for cell, height in terrain.heights() { expect height >= before[cell] or height >= level }
+  }
+
+  expect terrain.waters().sea() == sea_of(Survey { ..survey, heights: terrain.heights() })
+}
+
+test "a map that's all sea doesn't age" {
+  terrain = aged(coast([30, 20, 10], 2_147_483_647), 100)
+  expect terrain.heights() == [30, 20, 10]
+  expect terrain.ledger() == Ledger { removed: 0, deposited: 0, carried_off: 0 }
+}
+
+test "land wears down to sea level, and no further" {
+  terrain = aged(coast([1000, -1]), 5000)
+  expect terrain.heights() == [0, 0] and terrain.waters().sea().is_empty()
+  expect terrain.ledger() == Ledger { removed: 1000, deposited: 1, carried_off: 999 }
+  expect aged(coast([1000, -1], none), 5000).heights() == [-1, -1]
+}
+
+// The fixed rim keeps the water still, so only creep moves anything.
+test "a bank creeps onto a low lake's bed as if that stood at sea level" {
+  survey = Survey { ..coast([10_000, -5000, -9000, 20_000]), fixed: [3] }
+  expect aged(survey, 1).heights() == [9703, -4703, -9000, 20_000]
+}
+
+test "a slump that closes a strait leaves a lake behind it" {
+  wall = 20_000
+  survey = Survey {
+    width: 3,
+    heights: [wall, -50, wall, 10_000, -1, wall, wall, -50, wall],
+    open_edges: [:south],
+    fixed: [0, 2, 5, 6, 8],
+    sea_level: 0,
+  }
+
+  expect Terrain.new(survey).waters().sea() == [1, 4, 7]
+  terrain = aged(survey, 1)
+  expect terrain.waters().sea() == [7] and terrain.heights()[4] > 0
+  expect terrain.waters().lakes().map(lake => (lake.cells, lake.spill)) == [([1], 4)]
+}
+
+fn expect_the_same_with(sea_level: Int, survey: Survey, steps: Size) {
+  (dry, wet) = (aged(survey, steps), aged(Survey { ..survey, sea_level }, steps))
+  expect wet.heights() == dry.heights() and wet.sediment() == dry.sediment()
+  expect wet.ledger() == dry.ledger()
+
+  (expected, waters) = (dry.waters(), wet.waters())
+  expect waters.sea().is_empty() and waters.lakes() == expected.lakes()
+  expect waters.basins() == expected.basins() and waters.rivers(100) == expected.rivers(100)
+  for cell in all_cells(survey) {
+    expect waters.route(cell) == expected.route(cell)
+    expect waters.level(cell) == expected.level(cell) and waters.flow(cell) == expected.flow(cell)
+  }
+}
+
+test "a sea level at or below the lowest ground is the same as none" {
+  expect_the_same_with(each(10, -2_147_483_648), coast([30, 20, 10], none), 100)
+}
+
+test "a sea level at the lowest ground changes no map" (sketch: Sketch, steps: Steps) {
+  survey = sketch.survey()
+  expect_the_same_with(survey.heights.min() else panic("a map has cells"), survey, steps)
 }
