@@ -54,7 +54,8 @@ None.
   below that level, by sides or corners. All else is land, including lakes and cells at sea level.
 - The sea follows the ground as it is now. A hollow that's cut off from it, however low, is a lake.
 - A sea cell's water level is the sea level. It's in no lake, basin or stretch of river.
-- Steepness is measured to the sea's surface, and the sea is a way off a flat at sea level.
+- Steepness is measured to the sea's surface, and the sea is a way off a flat at sea level. It
+  wins a tie with an outlet, but land at sea level on an open edge is itself an outlet.
 - A route ends at its first sea cell, which has nothing downstream. That cell's flow counts it.
 - A land cell that runs straight into the sea is a mouth. It's the outlet of its own basin, and a
   stretch that reaches it ends there and joins nothing.
@@ -65,5 +66,11 @@ None.
 - A load that enters the sea travels on through neighboring sea cells to an open edge. In a step,
   each takes all that it can, up to half of its depth, rounded up. Fixed cells take none. Nor does a
   sea cell on an open edge: the load that reaches it is carried off.
+- A load's way through the sea is a fan. It goes next to whichever sea cell beside those that it has
+  filled is nearest to where it entered, in a straight line. A tie goes to the deeper cell, and then
+  the lower number. It may double back, so it fills a bay behind its mouth too.
+- Loads take turns, from the one that's the most steps from an open edge. One that's hemmed in by
+  cells that others have filled and passed moves a step toward the nearest open edge, by sea, and
+  fans out from there.
 - A cell that's built up to sea level becomes land. Deltas spread along the coast, and don't run out
   as thin, straight causeways.

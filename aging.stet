@@ -1,4 +1,5 @@
 // One step of aging: slopes creep, the water cuts its bed, and it carries what it cut downstream.
+import ./deltas { build_deltas }
 import ./drainage { Drainage, Link, lookahead }
 import ./grid { Grid, max_cells }
 import ./ground {
@@ -49,7 +50,9 @@ pub fn wear(edit cells: [Ground], grid: Grid, habits: Habits) -> Int {
   drainage = Drainage.of(grid, cells)
   flows = drainage.flows(cells)
   var waters = cut_beds(edit cells, drainage.links, flows, grid.sea_level, habits)
-  carry_loads(edit cells, edit waters, drainage.links, flows, habits)
+  sea_size = drainage.sea.size
+  from_land = carry_loads(edit cells, edit waters, drainage.links, flows, sea_size, habits)
+  from_land + build_deltas(edit cells, drainage, waters[..sea_size].map(water => water.load))
 }
 
 // Without this, every stream would cut a slot that's one cell wide.
@@ -143,12 +146,14 @@ fn cut_beds(
   waters
 }
 
-// Passes each load downstream, less what settles, and returns how much reached the outlets.
+// Passes each load downstream, less what settles, and returns how much left the map. What reaches
+// the sea is left in its waters, which are the first `sea_size`.
 fn carry_loads(
   edit cells: [Ground],
   edit waters: [Water],
   links: [Link],
   flows: [Int],
+  sea_size: Size,
   habits: Habits,
 ) -> Int {
   proved require waters.size == links.size and every water in waters { water.load >= 0 }
@@ -163,7 +168,7 @@ fn carry_loads(
   }
 
   var carried_off = 0
-  for at, link in reverse links {
+  for at in reverse sea_size..links.size {
     invariant total_height(cells) + total_load(waters) + carried_off
       == total_height(old cells) + total_load(old waters)
     invariant every span: Span {
@@ -176,6 +181,7 @@ fn carry_loads(
     invariant every done in at..waters.size { waters[done].load == 0 }
 
     if links.get(at - lookahead) is some(soon) { cells.prefetch(soon.cell) }
+    link = links[at]
     Water { load, surface, ceiling } = waters[at]
     if link.next is some(next) {
       edit ground = cells[link.cell]

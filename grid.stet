@@ -64,6 +64,15 @@ pub spec fn Grid.slope(self, a: Int, b: Int, drop: Int) -> Int {
   if @are_in_line(a, b) { 14 * drop } else { 10 * drop }
 }
 
+// The square of the distance between any two cells, in a straight line.
+pub fn Grid.squared_distance(self, a: Int, b: Int) -> Int {
+  proved require 0 <= a < @size() and 0 <= b < @size()
+  claim never panics
+
+  (across, down) = (a % @width - b % @width, a / @width - b / @width)
+  across * across + down * down
+}
+
 pub data Neighbor { cell: Int, run: Run }
 
 // The eight cells around this one, with the cell itself in place of any that's off the map. Where

@@ -163,6 +163,13 @@ pub fn Ground.settle(edit self, load: Int, current: Current, ceiling: i32, habit
   amount
 }
 
+// The most that the seabed takes in one step, which is half of its depth, rounded up.
+pub fn Ground.room_under(self, sea_level: i32) -> u32 {
+  proved require @height <= sea_level
+
+  if @is_fixed { 0 } else { u32((Int(sea_level) - @height + 1) / 2) }
+}
+
 // A current can carry `flow * drop / (run * settling)`. Whatever it drops makes its bed steeper, so
 // this is the amount after which it can just carry the rest.
 fn overload(load: Int, drop: Int, current: Current, settling: u16) -> Int {

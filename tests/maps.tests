@@ -1,5 +1,5 @@
-// Random maps for the other tests, and plain answers about their shape.
-import erosion { Edge, Layer, Survey }
+// Maps for the other tests, and plain answers about their shape.
+import erosion { Edge, Habits, Layer, Survey, Terrain }
 import random
 
 // A few heights make many ties, flats and lakes. The extremes try the arithmetic.
@@ -43,6 +43,17 @@ pub fn Sketch.coast(self) -> Survey {
   survey = @survey()
   level = survey.heights[Int(@seed) / 2 % survey.heights.size] + @seed % 2
   Survey { ..survey, sea_level: min(level, (1 << 31) - 1) }
+}
+
+pub fn aged(survey: Survey, steps: Size, habits: Habits = Habits {}) -> Terrain {
+  var terrain = Terrain.new(survey)
+  terrain.age(steps, habits)
+  terrain
+}
+
+// One row of cells, which is open to the east.
+pub fn coast(heights: [Int], sea_level: Int? = 0) -> Survey {
+  Survey { width: heights.size, heights: copy heights, open_edges: [:east], sea_level }
 }
 
 // Widens the sea until no more cells belong to it.

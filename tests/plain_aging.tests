@@ -1,7 +1,7 @@
 // A slow, plain version of aging, which says just how much is cut, crept and dropped in each cell.
 // All that it takes from the package is where each cell's water goes, so keep its sums its own.
 import erosion { Habits, Survey, Terrain, Waters }
-import ./maps { Sketch, all_cells, distance, hardness_of, rain_on }
+import ./maps { Sketch, all_cells, distance, hardness_of, is_on_open_edge, rain_on, sea_of }
 
 type Steps = Int where 1 <= it <= 6
 
@@ -30,12 +30,17 @@ fn PlainTerrain.step(edit self) {
 
   for cell, height in @heights { @rock[cell] = min(@rock[cell], height) }
 
-  waters = Terrain.new(Survey { ..@survey, heights: @heights }).waters()
+  crept = Survey { ..@survey, heights: @heights }
+  (waters, sea) = (Terrain.new(crept).waters(), sea_of(crept))
+  var loads = List.filled(@heights.size, 0)
   for cell in 0..@heights.size {
     if waters.downstream(cell) is none {
-      @carried_off += @wash(waters, cell, @at_least_sea_level(@rock[cell])).load
+      load = @wash(waters, cell, @at_least_sea_level(@rock[cell])).load
+      if sea.has(cell) { loads[cell] = load } else { @carried_off += load }
     }
   }
+
+  @silt_up(sea, loads)
 }
 
 fn PlainTerrain.at_least_sea_level(self, height: Int) -> Int {
@@ -119,6 +124,61 @@ fn settled(load: Int, drop: Int, flow: Int, drag: Int) -> Int {
   }
 
   amount
+}
+
+// Spreads the loads that have entered the sea, as NOTES.md says.
+fn PlainTerrain.silt_up(edit self, sea: [Int], take loads: List<Int>) {
+  var steps_out = Map.of(sea.filter(cell => is_on_open_edge(@survey, cell)), cell => (cell, 0))
+  for turn in 0..sea.size {
+    cell = steps_out.keys()[turn]
+    for other in @sea_beside(sea, cell) {
+      if not steps_out.has(other) { steps_out[other] = steps_out[cell] + 1 }
+    }
+  }
+
+  brims = @heights.map(height => height + (@at_least_sea_level(height) - height).ceil_div(2))
+  var passed = Set<Int>()
+  for start in steps_out.keys().reversed() {
+    var load = loads[start], reached: List<Int> = [start]
+    while load > 0 {
+      free = reached.filter(cell => not passed.has(cell))
+      cell = free.min_by(cell => (@squares_apart(start, cell), @heights[cell], cell)) else break
+      if is_on_open_edge(@survey, cell) {
+        @carried_off += load
+        load = 0
+      } else if not @survey.fixed.has(cell) {
+        dropped = min(load, brims[cell] - @heights[cell])
+        @heights[cell] += dropped
+        load -= dropped
+      }
+
+      if load > 0 {
+        passed.add(cell)
+        reached += @sea_beside(sea, cell)
+      }
+    }
+
+    if load > 0 {
+      seaward = @sea_beside(sea, start).filter(cell => steps_out[cell] < steps_out[start])
+      loads[seaward[0]] += load
+    }
+  }
+}
+
+// The straight ones come before the diagonals, and each four go clockwise from the north.
+fn PlainTerrain.sea_beside(self, sea: [Int], cell: Int) -> List<Int> {
+  ways = [(0, -1), (1, 0), (0, 1), (-1, 0), (1, -1), (1, 1), (-1, 1), (-1, -1)]
+  ways.flat_map(way => sea.filter(other => @offset(cell, other) == way))
+}
+
+fn PlainTerrain.offset(self, from: Int, to: Int) -> (Int, Int) {
+  width = @survey.width
+  (to % width - from % width, to / width - from / width)
+}
+
+fn PlainTerrain.squares_apart(self, from: Int, to: Int) -> Int {
+  (x, y) = @offset(from, to)
+  x.pow(2) + y.pow(2)
 }
 
 test "each step moves just the ground that the plain version does" (

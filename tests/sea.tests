@@ -1,18 +1,7 @@
 import erosion { Basin, Habits, Lake, Ledger, Stretch, Survey, Terrain }
-import ./maps { Sketch, all_cells, sea_of }
+import ./maps { Sketch, aged, all_cells, coast, sea_of }
 
 type Steps = Int where 1 <= it <= 20
-
-fn aged(survey: Survey, steps: Size, habits: Habits = Habits {}) -> Terrain {
-  var terrain = Terrain.new(survey)
-  terrain.age(steps, habits)
-  terrain
-}
-
-// One row of cells, which is open to the east.
-fn coast(heights: [Int], sea_level: Int? = 0) -> Survey {
-  Survey { width: heights.size, heights: copy heights, open_edges: [:east], sea_level }
-}
 
 fn coast_with_a_hollow() -> Survey { coast([500, -40, 300, 0, -10, -90, -20]) }
 
