@@ -6,12 +6,13 @@ const lowland = rgb(0.42, 0.58, 0.33)
 const upland = rgb(0.72, 0.62, 0.45)
 const summit = rgb(0.96, 0.95, 0.93)
 const water = rgb(0.16, 0.38, 0.68)
+const sea_water = rgb(0.04, 0.16, 0.3)  // Much darker than a lake.
 
 // The height of a slope of 45 degrees across one cell.
 const cell_size: F32 = 250
 
 // Returns a BMP file.
-pub fn draw(width: Int, heights: [Int], lakes: [Lake], rivers: [Stretch]) -> List<u8> {
+pub fn draw(width: Int, heights: [Int], sea: [Int], lakes: [Lake], rivers: [Stretch]) -> List<u8> {
   highest = max(heights.max() else 1, 1)
   var pixels = List.filled_by(heights.size, cell => {
     tint(F32(heights[cell]) / F32(highest)) * light(width, heights, cell)
@@ -25,6 +26,8 @@ pub fn draw(width: Int, heights: [Int], lakes: [Lake], rivers: [Stretch]) -> Lis
   for lake in lakes {
     for cell in lake.cells { pixels[cell] = water }
   }
+
+  for cell in sea { pixels[cell] = sea_water }
 
   bmp(width, pixels)
 }
