@@ -6,9 +6,9 @@ const side = 1000
 const highest = (1 << 31) - 1
 const lowest = -(1 << 31)
 
-type Shape = flat | bowl | static | cliffs | maze | one_row
+type Shape = flat | bowl | static | cliffs | maze | one_row | island
 
-fn survey_of(shape: Shape) -> Survey {
+fn survey_of(shape: Shape, sea_level: Int?) -> Survey {
   var rng = random.new(1)
   heights = List.filled_by(side * side, cell => {
     (x, y) = (cell % side, cell / side)
@@ -19,6 +19,7 @@ fn survey_of(shape: Shape) -> Survey {
       :cliffs => if (x + y) % 2 == 0 { highest } else { lowest }
       :maze => if y % 2 == 1 and x != (if y % 4 == 1 { 0 } else { side - 1 }) { highest } else { 0 }
       :one_row => highest - cell * 4000
+      :island => max(0, 300 - ((x - side / 2).pow(2) + (y - side / 2).pow(2)).isqrt())
     }
   })
 
@@ -28,6 +29,7 @@ fn survey_of(shape: Shape) -> Survey {
     open_edges: if shape is :one_row { [:east] } else { [:south] },
     hardness: :everywhere(1),
     rainfall: :everywhere(65_535),
+    sea_level,
   }
 }
 
@@ -35,28 +37,40 @@ fn check(holds: Bool, rule: Literal) {
   if not holds { panic(rule) }
 }
 
+// A sea level of 1 makes the maze one long, shallow strait, and puts the island on a shoal.
 fn main() {
   for shape in Shape.all {
-    start = Clock.monotonic()
-    survey = survey_of(shape)
-    var terrain = Terrain.new(survey)
-    terrain.age(3)
-
-    ledger = terrain.ledger()
-    check(ledger.removed == ledger.deposited + ledger.carried_off, "the ledger balances")
-    check(terrain.heights().sum() + ledger.carried_off == survey.heights.sum(), "no ground is lost")
-
-    waters = terrain.waters()
-    basins = waters.basins()
-    rain = basins.sum(basin => waters.flow(basin.outlet))
-    check(basins.sum(basin => basin.cells.size) == side * side, "every cell is in a basin")
-    check(rain == 65_535 * side * side, "all the rain leaves")
-
-    rivers = waters.rivers(1)
-    streams = rivers.sum(stretch => if stretch.joins is none { stretch.sources } else { 0 })
-    check(streams == rivers.count(stretch => stretch.sources == 1), "every stream leaves once")
-
-    counts = "{waters.lakes().size} lakes, {rivers.size} stretches"
-    Console.print("{shape}: {counts}, in {Clock.monotonic() - start}")
+    run(shape, none)
+    run(shape, 1)
   }
+}
+
+fn run(shape: Shape, sea_level: Int?) {
+  start = Clock.monotonic()
+  survey = survey_of(shape, sea_level)
+  var terrain = Terrain.new(survey)
+  terrain.age(3)
+
+  ledger = terrain.ledger()
+  check(ledger.removed == ledger.deposited + ledger.carried_off, "the ledger balances")
+  check(terrain.heights().sum() + ledger.carried_off == survey.heights.sum(), "no ground is lost")
+
+  if sea_level is some(level) {
+    for cell, height in terrain.heights() {
+      check(height >= min(survey.heights[cell], level), "nothing is cut below sea level")
+    }
+  }
+
+  waters = terrain.waters()
+  (basins, land_size) = (waters.basins(), side * side - waters.sea().size)
+  rain = basins.sum(basin => waters.flow(basin.outlet))
+  check(basins.sum(basin => basin.cells.size) == land_size, "all land is in a basin")
+  check(rain == 65_535 * land_size, "all the rain leaves")
+
+  rivers = waters.rivers(1)
+  streams = rivers.sum(stretch => if stretch.joins is none { stretch.sources } else { 0 })
+  check(streams == rivers.count(stretch => stretch.sources == 1), "every stream leaves once")
+
+  counts = "{land_size} cells of land, {waters.lakes().size} lakes, {rivers.size} stretches"
+  Console.print("{shape}: {counts}, in {Clock.monotonic() - start}")
 }
