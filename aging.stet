@@ -52,7 +52,24 @@ pub fn wear(edit cells: [Ground], grid: Grid, habits: Habits) -> Int {
   var waters = cut_beds(edit cells, drainage.links, flows, grid.sea_level, habits)
   sea_size = drainage.sea.size
   from_land = carry_loads(edit cells, edit waters, drainage.links, flows, sea_size, habits)
-  from_land + build_deltas(edit cells, drainage, waters[..sea_size].map(water => water.load))
+  from_sea = build_deltas(edit cells, drainage, waters[..sea_size].map(water => water.load))
+
+  // A sea that's above all the ground can't build a spike, since nothing under it is cut.
+  proof rises_only_if_cut(old cells, cells)
+  from_land + from_sea
+}
+
+proof fn rises_only_if_cut(before: [Ground], after: [Ground]) {
+  require after.size == before.size
+  claim if every cell, was in before { after[cell].height >= was.height } {
+    total_height(after) >= total_height(before) and every cell, was in before {
+      after[cell].height - was.height <= total_height(after) - total_height(before)
+    }
+  }
+
+  if before.size > 0 {
+    rises_only_if_cut(before[..before.size - 1], after[..after.size - 1])
+  }
 }
 
 // Without this, every stream would cut a slot that's one cell wide.
@@ -129,12 +146,26 @@ fn cut_beds(
   claim keeps_fixed(old cells, cells) and only_wears(old cells, cells) and result.size == links.size
   claim keeps_low_ground(old cells, cells, sea_level)
   claim every water in result { water.load >= 0 }
+  claim every cell, was in old cells { cells[cell].height <= was.height }
   claim every span: Span {
-    if span.holds(old cells) { span.holds(cells) and are_within(result, span) }
+    if span.holds(old cells) {
+      span.holds(cells) and if sea_level <= span.high { are_within(result, span) }
+    }
   }
 
   var waters = List<Water>()
   for at, link in links {
+    invariant keeps_low_ground(old cells, cells, sea_level)
+      and every water in waters { water.surface >= sea_level }
+    invariant every span: Span {
+      if span.holds(old cells) {
+        span.holds(cells) and every water in waters {
+          span.low <= water.surface <= max(span.high, Int(sea_level))
+            and water.ceiling == water.surface
+        }
+      }
+    }
+
     if links.get(at + lookahead) is some(soon) { cells.prefetch(soon.cell) }
     edit ground = cells[link.cell]
     toward = link.next.map(next => waters[next].surface) else max(ground.rock, sea_level)
@@ -158,11 +189,18 @@ fn carry_loads(
 ) -> Int {
   proved require waters.size == links.size and every water in waters { water.load >= 0 }
   proved require total_height(cells) + total_load(waters) <= max_total
-  proved require are_sound(links, flows, cells.size)
+  proved require are_sound(links, flows, cells.size) and sea_size <= links.size
   claim never panics
-  claim total_height(cells) + result == total_height(old cells) + total_load(old waters)
+  claim total_height(cells) + total_load(waters[..sea_size]) + result
+    == total_height(old cells) + total_load(old waters)
   claim keeps_fixed(old cells, cells) and only_wears(old cells, cells)
-  claim result >= 0
+  claim result >= 0 and every water in waters { water.load >= 0 }
+  claim every cell, was in old cells {
+    cells[cell].height == was.height
+      or (cells[cell].height > was.height
+        and any at in sea_size..links.size { links[at].cell == cell })
+  }
+
   claim every span: Span {
     if span.holds(old cells) and are_within(old waters, span) { span.holds(cells) }
   }

@@ -113,12 +113,17 @@ pub fn Drainage.of(grid: Grid, cells: [Ground]) -> Drainage {
 
   rising = by_height(cells)
   var flood = Flood.new(grid, cells, find_sea(grid, cells))
+  spec sea = flood.sea
   for at, (height, cell) in rising {
-    invariant identical(flood.grid, grid) and identical(flood.cells, cells)
+    invariant identical(flood.grid, grid)
+      and identical(flood.cells, cells)
+      and identical(flood.sea, sea)
     invariant every done in 0..at { flood.is_accounted_for(rising[done].1) }
     invariant every later in at..rising.size {
-      flood.tide <= rising[later].0
-        and flood.spots[rising[later].1] == Spot { level: rising[later].0, position: unlinked }
+      if rising[later].0 >= grid.sea_level {
+        flood.tide <= rising[later].0
+          and flood.spots[rising[later].1] == Spot { level: rising[later].0, position: unlinked }
+      }
     }
 
     // Such a cell is in the sea already, or else in a hollow.

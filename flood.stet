@@ -70,10 +70,40 @@ type Flood {
 
 // The whole sea begins on the shore, since it's a way off any flat at its level.
 fn Flood.new(grid: Grid, cells: [Ground], take sea: List<u32>) -> Flood {
+  proved require cells.size == grid.size() and sea.size <= cells.size
+  proved require is_all_sea(grid, cells, sea) and is_whole_sea(grid, cells, sea)
+  claim never panics
+  claim identical(result.grid, grid) and identical(result.cells, cells)
+  claim identical(result.sea, old sea) and result.tide == grid.sea_level
+  claim every cell, ground in cells {
+    if ground.height < grid.sea_level {
+      result.is_accounted_for(cell)
+    } else {
+      result.spots[cell] == Spot { level: ground.height, position: unlinked }
+    }
+  }
+
   tide = grid.sea_level
   var spots = cells.map(cell => Spot { level: cell.height, position: unlinked })
   var shore = Deque<u32>()
   for at, cell in sea {
+    invariant spots.size == cells.size
+      and at + spots.count(spot => spot.position == unlinked) == spots.size
+    invariant shore.items().size == at
+    invariant every done in 0..at {
+      spots[sea[done]].position == done
+        and spots[sea[done]].level == tide
+        and shore.items()[done] == done
+    }
+
+    invariant every other, spot in spots {
+      if spot.position == unlinked {
+        spot.level == cells[other].height
+      } else {
+        spot.position < at and sea[spot.position] == other
+      }
+    }
+
     spots[cell] = Spot { level: tide, position: u32(at) }
     shore.push_back(u32(at))
   }
@@ -99,6 +129,7 @@ fn Flood.add(edit self, link: Link, is_shore: Bool) {
   claim never panics
   claim @grid == old @grid
     and identical(@cells, old @cells)
+    and identical(@sea, old @sea)
     and @tide == old @tide
     and @links == old @links + [link]
   claim @spots == (old @spots).with_item_at(link.cell, Spot {
@@ -242,6 +273,7 @@ fn Flood.fill_hollow(edit self) {
 spec fn Flood.spread_from(self, before: Flood) -> Bool {
   identical(@grid, before.grid)
     and identical(@cells, before.cells)
+    and identical(@sea, before.sea)
     and @tide == before.tide
     and @spots.size == before.spots.size
     and every cell, was in before.spots {

@@ -42,10 +42,12 @@ pub spec fn is_lake(drainage: Drainage, depths: [u32], lake: Lake) -> Bool {
   lake.cells.size > 0
     and lake.volume == lake.cells.sum(cell => depth_of(drainage, depths, cell))
     and depth_of(drainage, depths, lake.spill) == 0
+    and not drainage.is_sea(lake.spill)
     and has_level(drainage, lake.spill, lake.level)
     and (any cell in lake.cells { drainage.below(cell) == lake.spill })
     and every cell in lake.cells {
       depth_of(drainage, depths, cell) > 0
+        and not drainage.is_sea(cell)
         and has_level(drainage, cell, lake.level)
         and drainage.drains_through(cell, lake.spill)
     }
@@ -64,10 +66,11 @@ spec fn has_level(drainage: Drainage, cell: Int, level: Int) -> Bool {
   drainage.positions.get(cell) is some(at) and drainage.links[at].level == level
 }
 
-// There's a depth for each link, and water only stands where it's level with its way out.
+// There's a depth for each link, and a lake only stands where it's level with a way out on land.
 pub spec fn are_depths(drainage: Drainage, depths: [u32]) -> Bool {
   depths.size == drainage.links.size and every at, link in drainage.links {
-    depths[at] == 0 or (link.next is some(next) and drainage.links[next].level == link.level)
+    depths[at] == 0
+      or (drainage.next_on_land(link) is some(next) and drainage.links[next].level == link.level)
   }
 }
 

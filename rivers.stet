@@ -134,11 +134,11 @@ pub fn find_rivers(
   prove every head in heads { covers(network, drainage.links[head].cell) }
   prove every stretch in network { is_whole(drainage, inflows, stretch) }
   prove every at, link in drainage.links {
-    if inflows[at].is_head() { covers(network, link.cell) }
+    if at >= drainage.sea.size and inflows[at].is_head() { covers(network, link.cell) }
   }
 
   prove every at, link in drainage.links {
-    if inflows[at].sources > 0 { covers(network, link.cell) }
+    if at >= drainage.sea.size and inflows[at].sources > 0 { covers(network, link.cell) }
   } by {
     is_in_a_stretch(drainage, inflows, network, at)
   }
@@ -310,11 +310,13 @@ spec fn are_fed(drainage: Drainage, inflows: [Inflow], done: Int) -> Bool {
   }
 }
 
-// A stretch doesn't end while its river carries on alone.
+// A stretch doesn't end while its river carries on alone over land.
 spec fn is_whole(drainage: Drainage, inflows: [Inflow], stretch: Stretch) -> Bool {
   opaque
   inflows.size == drainage.links.size and every link in drainage.links {
-    if stretch.cells.has(link.cell) and link.next is some(next) and inflows[next].rivers == 1 {
+    if stretch.cells.has(link.cell)
+        and drainage.next_on_land(link) is some(next)
+        and inflows[next].rivers == 1 {
       stretch.cells.has(drainage.links[next].cell)
     }
   }
@@ -322,12 +324,12 @@ spec fn is_whole(drainage: Drainage, inflows: [Inflow], stretch: Stretch) -> Boo
 
 // Going up a river that carries on alone leads to the head of a stretch, which comes back down it.
 proof fn is_in_a_stretch(drainage: Drainage, inflows: [Inflow], network: [Stretch], at: Int) {
-  require 0 <= at < inflows.size
+  require drainage.sea.size <= at < inflows.size
     and inflows.size == drainage.links.size
     and are_fed(drainage, inflows, 0)
   require every stretch in network { is_whole(drainage, inflows, stretch) }
   require every head, link in drainage.links {
-    if inflows[head].is_head() { covers(network, link.cell) }
+    if head >= drainage.sea.size and inflows[head].is_head() { covers(network, link.cell) }
   }
 
   decreases inflows.size - at
