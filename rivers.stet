@@ -121,6 +121,11 @@ pub fn find_rivers(
     }
   }
 
+  // A stretch begins on land, and stops at the coast.
+  prove every stretch in network {
+    every cell in stretch.cells { not drainage.is_sea(cell) }
+  }
+
   prove every stretch in network { ends_right(drainage, flows, springs, stretch) }
 
   prove every head, rank in ranks { 0 <= rank < heads.size and heads[rank] == head }
