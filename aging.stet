@@ -59,6 +59,7 @@ pub fn wear(edit cells: [Ground], grid: Grid, habits: Habits) -> Int {
   from_land + from_sea
 }
 
+// If no cell has fallen, then none has risen by more than the total has.
 proof fn rises_only_if_cut(before: [Ground], after: [Ground]) {
   require after.size == before.size
   claim if every cell, was in before { after[cell].height >= was.height } {
@@ -157,14 +158,6 @@ fn cut_beds(
   for at, link in links {
     invariant keeps_low_ground(old cells, cells, sea_level)
       and every water in waters { water.surface >= sea_level }
-    invariant every span: Span {
-      if span.holds(old cells) {
-        span.holds(cells) and every water in waters {
-          span.low <= water.surface <= max(span.high, Int(sea_level))
-            and water.ceiling == water.surface
-        }
-      }
-    }
 
     if links.get(at + lookahead) is some(soon) { cells.prefetch(soon.cell) }
     edit ground = cells[link.cell]

@@ -53,7 +53,6 @@ pub fn build_deltas(edit cells: [Ground], drainage: Drainage, take loads: List<I
     invariant are_beds(cells, drainage, beds)
       and beds.size == drainage.sea.size
       and loads.size == beds.size
-    invariant only_silts(old cells, cells, drainage.grid.sea_level)
     invariant total_height(cells) + loads.sum() + carried_off
       == total_height(old cells) + (old loads).sum()
     invariant carried_off >= 0 and every load in loads { load >= 0 }
@@ -76,14 +75,12 @@ fn chart_beds(cells: [Ground], drainage: Drainage) -> List<Bed> {
   grid = drainage.grid
   var beds = List<Bed>()
   for at, cell in drainage.sea {
-    invariant beds.size == at and are_beds(cells, drainage, beds)
     invariant every earlier in beds { earlier.steps_out < at }
 
     var bed = Bed { room: cells[cell].room_under(grid.sea_level), steps_out: 0, seaward: none }
     if not grid.is_open(cell) {
       for neighbor in grid.around(cell) {
         invariant bed.steps_out <= at and if bed.seaward is some(way) { way < at }
-        invariant bed.room == cells[cell].room_under(grid.sea_level)
 
         next = drainage.positions[neighbor.cell]
         if next < at and (bed.seaward is none or beds[next].steps_out + 1 < bed.steps_out) {
@@ -140,7 +137,6 @@ fn fan_out(
       spec waited = waiting.items().size
       for turn, neighbor in grid.around(cell) {
         invariant waiting.items().size <= waited + turn
-        invariant every entry in waiting.items() { drainage.is_sea(entry.2) }
 
         if beds.get(drainage.positions[neighbor.cell]) is some(bed) and not bed.is_passed {
           distance = grid.squared_distance(center, neighbor.cell)

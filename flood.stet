@@ -87,8 +87,6 @@ fn Flood.new(grid: Grid, cells: [Ground], take sea: List<u32>) -> Flood {
   var spots = cells.map(cell => Spot { level: cell.height, position: unlinked })
   var shore = Deque<u32>()
   for at, cell in sea {
-    invariant spots.size == cells.size
-      and at + spots.count(spot => spot.position == unlinked) == spots.size
     invariant shore.items().size == at
     invariant every done in 0..at {
       spots[sea[done]].position == done

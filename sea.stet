@@ -38,7 +38,6 @@ pub fn find_sea(grid: Grid, cells: [Ground]) -> List<u32> {
   for cell in 0..cells.size {
     invariant is_all_sea(grid, cells, sea) and marks_the_rest(grid, cells, sea, can_flood)
     invariant sea.size + can_flood.count(can => can) <= cells.size
-    invariant every seen in 0..cell { not (can_flood[seen] and grid.is_open(seen)) }
 
     if can_flood[cell] and grid.is_open(cell) {
       can_flood[cell] = false
@@ -49,6 +48,8 @@ pub fn find_sea(grid: Grid, cells: [Ground]) -> List<u32> {
   var done = 0
   while done < sea.size {
     decreases cells.size - done
+
+    // All that's been found is sea. Once each of those cells has had its turn, it's the whole sea.
     invariant is_all_sea(grid, cells, sea) and marks_the_rest(grid, cells, sea, can_flood)
     invariant 0 <= done <= sea.size and sea.size + can_flood.count(can => can) <= cells.size
     invariant has_spread(grid, sea, can_flood, done)
@@ -58,7 +59,6 @@ pub fn find_sea(grid: Grid, cells: [Ground]) -> List<u32> {
     for turn, neighbor in around {
       invariant is_all_sea(grid, cells, sea) and marks_the_rest(grid, cells, sea, can_flood)
       invariant done < sea.size and sea[done] == from
-      invariant sea.size + can_flood.count(can => can) <= cells.size
       invariant has_spread(grid, sea, can_flood, done)
       invariant every seen in 0..turn { not can_flood[around[seen].cell] }
 
