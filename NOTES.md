@@ -69,8 +69,9 @@ None.
 - A load's way through the sea is a fan. It goes next to whichever sea cell beside those that it has
   filled is nearest to where it entered, in a straight line. A tie goes to the deeper cell, and then
   the lower number. It may double back, so it fills a bay behind its mouth too.
-- Loads take turns, from the one that's the most steps from an open edge. One that's hemmed in by
-  cells that others have filled and passed moves a step toward the nearest open edge, by sea, and
-  fans out from there.
+- Loads take turns, from the one that's the most steps from an open edge, and no fan crosses
+  another. A load that enters at a cell that another has filled and passed, or is hemmed in by such
+  cells, moves a step from where it entered toward the nearest open edge, by sea. It joins any load
+  that's there, and fans out in that one's turn.
 - A cell that's built up to sea level becomes land. Deltas spread along the coast, and don't run out
   as thin, straight causeways.

@@ -2,8 +2,9 @@
 
 A Stet package that ages a height grid by running water over it. Rain runs downhill, cuts valleys,
 fills hollows and drops sediment where it slows. You get the worn heights, the lakes, the drainage
-basins and a ranked river network, with every unit of ground accounted for. It uses only whole
-numbers, so the same map always ages the same way.
+basins and a ranked river network, with every unit of ground accounted for. Give it a sea level, and
+rivers end at the coast and build deltas there. It uses only whole numbers, so the same map always
+ages the same way.
 
 Add it to a program with `stet add PATH/TO/THIS/FOLDER local/erosion`.
 
@@ -37,7 +38,8 @@ fn main() {
 ```
 
 To see it at work, run `stet build demo/main.stet -o tmp/demo && tmp/demo`. That ages some random
-hills, and draws them in before.bmp and after.bmp. It takes `--size`, `--steps` and `--seed`.
+hills, and draws them in before.bmp and after.bmp. It takes `--size`, `--steps`, `--seed` and
+`--sea-level`. For a coast, try `--size 256 --sea-level 11000`. The sea is drawn darker than lakes.
 
 ## What you pass in
 `Terrain.new` takes a `Survey`, and fails with a `Problem` that says what's wrong with a bad one.
@@ -49,10 +51,14 @@ hills, and draws them in before.bmp and after.bmp. It takes `--size`, `--steps` 
 | `hardness` | `:everywhere(n)` or `:per_cell(list)`, from 0 to 65,535. Twice as hard wears about half as fast. | 100 |
 | `rainfall` | The same. Four times the rain wears about twice as fast. | 100 |
 | `fixed` | The numbers of the cells that must keep their height. | None |
+| `sea_level` | The height of the sea, which fits in 32 bits. The sea is the ground below it that's on an open edge, or is joined to one through such ground. A hollow that's cut off is a lake. | None |
 
 Ground moves in whole units, so fine units give the smoothest result. If your heights run from 0 to
 255, multiply them by 256 first. Where less than a unit moves in a step, rounding can double the
 wear.
+
+Nothing is worn below sea level. What a river brings to the sea fans out over the seabed from its
+mouth, and a cell that's built up to sea level becomes land. [NOTES.md](NOTES.md) has the rules.
 
 ## What you can ask
 | Call | What it does |
@@ -62,11 +68,12 @@ wear.
 | `terrain.heights()`, `terrain.sediment()` | Each cell's height, and how much of that is sediment. |
 | `terrain.ledger()` | The ground `removed`, `deposited` and `carried_off` since the start. |
 | `terrain.waters()` | Works out the drainage as it is now, for the calls below. |
+| `waters.sea()` | The sea's cells, in order of their numbers. |
 | `waters.lakes()` | Each lake's `level`, `spill` cell, `volume` and `cells`, largest first. |
-| `waters.basins()` | Each basin's `outlet` and `cells`, largest first. |
+| `waters.basins()` | Each basin's `outlet` and `cells`, largest first. A mouth, which is land that runs straight into the sea, is an outlet. |
 | `waters.rivers(min_flow)` | The stretches between confluences, from the one that the most streams feed. Each has its `cells`, the stretch that it `joins`, its number of `sources`, its Strahler `order` and its `flow`. |
-| `waters.downstream(cell)`, `route(cell)` | Where a cell's water goes next, and its whole way off the map. |
-| `waters.level(cell)`, `flow(cell)` | The height of a cell's lake or ground, and the rain that passes through it. At the default rainfall, a flow of 25,000 is 250 cells' worth. |
+| `waters.downstream(cell)`, `route(cell)` | Where a cell's water goes next, and its whole way to the sea or off the map. |
+| `waters.level(cell)`, `flow(cell)` | The height of a cell's lake, sea or ground, and the rain that passes through it. At the default rainfall, a flow of 25,000 is 250 cells' worth. |
 
 A step takes about a quarter of a second for each million cells, on one core, and 80 bytes a cell.
 
@@ -77,30 +84,38 @@ About the ground, however it's aged:
 - Bedrock never rises, and no cell's sediment is negative.
 - A cell that the survey fixed never changes height.
 - No cell ends up above the survey's highest or below its lowest.
+- No cell ends a step below both its former height and the sea level. So land never sinks, and the
+  seabed is never cut.
 
 About the water:
-- From every cell, `route` goes the whole way to where the water leaves the map, at an open edge. It
-  goes from neighbor to neighbor, never comes back to a cell, and its surface never rises.
-- Water takes the steepest way down, and leaves an open edge exactly where it has no way down.
-- Water stands over a cell only if it's level with its way out, and has no lower way out. So a
+- `sea` lists, in order, just the cells below sea level that are on an open edge or are joined to
+  one through such cells. They're at the sea's `level`, have nothing downstream, and are in no lake,
+  basin or stretch.
+- From every cell, `route` goes the whole way to its first sea cell, or to where the water leaves
+  the map at an open edge. It goes from neighbor to neighbor, never comes back to a cell, and its
+  surface never rises.
+- Water takes the steepest way down, measured to the surface of a lake or the sea. It leaves land on
+  an open edge exactly where it has no way down.
+- Water stands over land only if it's level with its way out, and has no lower way out. So a
   hollow is filled exactly to its spill point.
 - A cell's flow is the rain on all the cells whose routes pass through it.
-- Each flooded cell is in one lake, and no dry cell is in any. A lake's cells are at its `level`,
-  their depths add up to its `volume`, and they drain over its `spill` cell, which is dry ground
-  beside it at that level.
-- Each cell is in the basin of the outlet that it drains to, and in no other.
+- Each flooded land cell is in one lake, and no dry cell is in any. A lake's cells are at its
+  `level`, their depths add up to its `volume`, and they drain over its `spill` cell, which is dry
+  ground beside it at that level.
+- Each land cell is in the basin of the outlet or mouth that it drains to, and in no other.
 - A lake or a basin lists its cells in order of their numbers, and none twice.
 - All along a stretch of river, `sources` counts each stream that passes, once. The stretches cover
-  just the cells that streams pass, follow the water, and run into the ones that they say they join.
-- A stretch ends only at an outlet or where more streams come in, and its `flow` is that of its last
-  cell. No two stretches begin at the same cell.
+  just the land that streams pass, follow the water, and run into the ones that they say they join.
+- A stretch ends only at an outlet, at a mouth or where more streams come in, and its `flow` is that
+  of its last cell. At a mouth, it joins nothing. No two stretches begin at the same cell.
 - Lakes and basins are listed from the largest, and stretches from the one with the most sources.
 
 About the calls:
-- A survey is accepted exactly when it's a rectangle with an open edge, and its numbers are in range.
-  Each cell gets and keeps the hardness and rain that it was given, and only those listed are fixed.
-- `Terrain.new`, `age`, `ledger`, `waters`, `lakes`, `basins` and `rivers` end without a panic or an
-  overflow, and so does `route` for a cell on the map.
+- A survey is accepted exactly when it's a rectangle with an open edge, and its numbers are in
+  range. Each cell gets and keeps the hardness and rain that it was given, and only those listed are
+  fixed.
+- `Terrain.new`, `age`, `ledger`, `waters`, `sea`, `lakes`, `basins` and `rivers` end without a
+  panic or an overflow, and so does `route` for a cell on the map.
 
 The proofs assume that memory doesn't run out, and that Stet's own library works as it says.
 
@@ -108,13 +123,19 @@ The proofs assume that memory doesn't run out, and that Stet's own library works
 - How much is cut, crept and dropped in each place, and that water drops none above the highest
   stream that runs in. The proofs would hold if aging moved nothing. Each step is compared with a
   plain version on random maps of up to 9 by 9 cells, and small examples are worked out by hand.
+- A load's way through the sea, that each cell there takes up to half of its depth, and that what's
+  left is carried off at an open edge. These are compared with the plain version too.
+- That a delta spreads along the coast, for one river that runs into a level sea.
+- That a sea level at or below the lowest ground gives the same answers as none.
 - That a straight slope wears about the same whichever way it faces.
 - Which way water goes across a flat or a lake, or where two ways are equally steep.
 - That each connected body of water is one lake.
 - That no cell is in two stretches, and the order of stretches that tie.
 - A stretch's Strahler `order`.
-- Large maps. A script runs a million cells in each of six shapes, some with the extreme heights.
+- Large maps. A script runs a million cells in each of seven shapes, some with the extreme heights,
+  with and without a sea level.
 
 ## What's checked as it runs
-- That a cell given to `downstream`, `route`, `level` or `flow` is on the map. If not, the call panics.
+- That a cell given to `downstream`, `route`, `level` or `flow` is on the map. If not, the call
+  panics.
 - That `steps` isn't negative. If it is, the call to `age` panics.
