@@ -1,19 +1,24 @@
 # Notes
 
 ## Open questions about the spec
-None.
+1. Should a rise lift a fixed cell? The ticket says that each cell goes up, but doesn't mention fixed
+   cells, and rule 3 says that they never change height. For now rule 3 wins, so a fixed cell stays
+   behind as the land around it rises, and may end up under a lake.
 
 ## Rules that must always hold
 1. No ground appears or vanishes: what's removed equals what's deposited plus what's carried off the
-   map, exactly, with or without a sea.
+   map, exactly, with or without a sea. The heights always add up to the survey's, plus what's been
+   raised, less what's been carried off.
 2. Water never runs in a loop or uphill, and from every cell it reaches the sea or an open edge,
    through lakes where needed. Every land cell is in exactly one basin.
-3. A cell that I marked as fixed never changes height, on land or under the sea.
+3. A cell that I marked as fixed never changes height, on land or under the sea, even in a rise.
 4. A hollow fills to its spill point, no higher and no lower.
-5. Aging never leaves a spike above my highest ground, or a pit below my lowest.
+5. Aging never leaves a spike above my highest ground, or a pit below my lowest. The highest ground
+   includes what I've raised.
 6. A stretch of river's rank counts every stream that feeds it, once.
 7. Aging never takes ground from below sea level. No cell ends a step below both its former height
    and the sea level, so land never sinks and the seabed is never cut.
+8. A refused rise changes nothing, and nor does a rise of 0.
 
 ## Other rules
 - Water leaves from land on an open edge only where it has no way down.
@@ -75,3 +80,14 @@ None.
   that's there, and fans out in that one's turn.
 - A cell that's built up to sea level becomes land. Deltas spread along the coast, and don't run out
   as thin, straight causeways.
+
+### Raising the land
+- A rise lifts each cell's rock at once, on dry land, under a lake or under the sea. Its sediment
+  rides on top, as thick as before, and it keeps any wear of less than a unit. The sea level stays.
+- A fixed cell's rise has to be in range, but is then ignored. It isn't counted as raised, and can't
+  make that cell too high.
+- Raising adds to the ledger's total raised, and leaves its other three numbers as they were. Raised
+  rock that's cut away later counts as removed.
+- A rise is refused for the first of these that applies: its list is the wrong size, a number isn't
+  from 0 to 65,535, a height wouldn't fit in 32 bits, or the total raised would pass 2^60. The second
+  and third name the lowest-numbered such cell, which is cell 0 for a bad number given everywhere.
