@@ -6,7 +6,7 @@ pub module
 import ./aging
 import ./grid as grids { Grid }
 import ./ground as grounds {
-  Ground, Span, keeps_fixed, keeps_low_ground, max_total, only_wears, total_height,
+  Ground, Span, keeps_fixed, keeps_low_ground, max_raised, max_total, only_wears, total_height,
 }
 import ./regions
 import ./rivers
@@ -24,24 +24,30 @@ pub type Stretch = rivers.Stretch
 pub type Survey = surveys.Survey
 pub type Waters = water.Waters
 
-// A map that water can wear down.
-pub type Terrain { grid: Grid, cells: List<Ground>, starting_ground: Int, carried_off: Int = 0 }
+// A map that water can wear down, and that can be raised.
+pub type Terrain {
+  grid: Grid,
+  cells: List<Ground>,
+  starting_ground: Int,
+  carried_off: Int = 0,
+  raised: Int = 0,
+}
   // No ground appears or vanishes.
-  claim total_height(@cells) + @carried_off == @starting_ground
+  claim total_height(@cells) + @carried_off == @starting_ground + @raised
   // Fixed cells never change height.
   claim every method { keeps_fixed(old @cells, @cells) }
   // Land never sinks, and the seabed is never cut.
   claim every method { keeps_low_ground(old @cells, @cells, @grid.sea_level) }
-  // Bedrock never rises, and the hardness and the rain stay as they were surveyed.
-  claim every method { only_wears(old @cells, @cells) }
+  // Bedrock never rises by itself, and the hardness and the rain stay as they were surveyed.
+  claim every method except [raise] { only_wears(old @cells, @cells) }
   claim every ground in @cells { ground.rock <= ground.height }
   // No spike or pit goes beyond the ground that was there, and nothing comes in from off the map.
-  claim every method {
+  claim every method except [raise] {
     every span: Span {
       if span.holds(old @cells) { span.holds(@cells) }
     }
   }
-  claim @carried_off >= 0
+  claim @carried_off >= 0 and 0 <= @raised <= max_raised
   claim @cells.size == @grid.size() and -max_total <= @starting_ground <= max_total
   claim every method { identical(@grid, old @grid) }
 
@@ -50,6 +56,7 @@ pub data Ledger {
   removed: Int,      // The rock that has been cut away.
   deposited: Int,    // The sediment that lies on the map now.
   carried_off: Int,  // What has left over the open edges.
+  raised: Int = 0,   // What `raise` has added.
 }
 
 pub fn Terrain.new(survey: Survey) -> Terrain fails Problem {
@@ -95,6 +102,23 @@ pub fn Terrain.age(edit self, steps: Size, habits: Habits = Habits {}) {
   for _ in 0..steps { @carried_off += aging.wear(edit @cells, @grid, habits) }
 }
 
+// Lifts each cell's rock by its rise, from 0 to 65,535, with its sediment on top. Fixed cells stay
+// where they are. A rise that's refused changes nothing.
+pub fn Terrain.raise(edit self, rise: Layer) fails Problem {
+  rises = surveys.read_layer(rise, :rise, @cells.size)
+  var total = 0
+  for cell, ground in @cells {
+    lift = ground.lift(rises[cell])
+    if Int(ground.height) + lift > i32.max_value() { fail :raised_too_high(cell) }
+    total += lift
+  }
+
+  if total > max_raised - @raised { fail :too_much_raised }
+
+  for cell, edit ground in @cells { ground.raise(rises[cell]) }
+  @raised += total
+}
+
 // The height of each cell's ground, which may be under a lake or the sea.
 pub fn Terrain.heights(self) -> List<Int> { @cells.map(cell => Int(cell.height)) }
 
@@ -109,9 +133,10 @@ pub fn Terrain.ledger(self) -> Ledger {
 
   rock = @cells.sum(cell => cell.rock)
   Ledger {
-    removed: @starting_ground - rock,
+    removed: @starting_ground + @raised - rock,
     deposited: @cells.sum(cell => cell.height) - rock,
     carried_off: @carried_off,
+    raised: @raised,
   }
 }
 

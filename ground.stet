@@ -1,4 +1,4 @@
-// The ground in one cell of the map, and how running water changes it.
+// The ground in one cell of the map, and how running water and a rise change it.
 import ./grid { Run, max_cells }
 
 // Wear is counted in small parts of a unit, so that slow wear isn't rounded away.
@@ -24,6 +24,9 @@ pub data Ground {
 // can.
 pub const max_total = max_cells << 31
 pub const max_flow = max_cells * 65_535
+
+// The most ground that a terrain may have raised, which keeps its ledger within an Int.
+pub const max_raised = 1 << 60
 
 pub spec fn total_height(cells: [Ground]) -> Int {
   claim if cells.size <= max_cells { -max_total <= result <= max_total }
@@ -91,6 +94,18 @@ pub data Current {
   flow: Size,
   run: Run,
   toward: i32,  // The height of the water's surface in the next cell.
+}
+
+// How far a rise lifts this ground.
+pub fn Ground.lift(self, rise: u16) -> u16 {
+  if @is_fixed { 0 } else { rise }
+}
+
+// Lifts the bedrock, with its sediment on top.
+pub fn Ground.raise(edit self, rise: u16) {
+  lift = @lift(rise)
+  @height += lift
+  @rock += lift
 }
 
 // Wears the ground down, at most to the water that it drains to, and returns how much came off.

@@ -17,9 +17,9 @@ pub data Survey {
   sea_level: Int? = none,  // Of up to 32 bits. The sea comes in from the open edges.
 }
 
-pub type LayerName = hardness | rainfall
+pub type LayerName = hardness | rainfall | rise
 
-// Why a Survey was refused.
+// Why a Survey or a rise was refused.
 pub type Problem =
   | no_cells
   | too_many_cells
@@ -30,6 +30,8 @@ pub type Problem =
   | layer_out_of_range(LayerName, Int)  // Holds the cell's number.
   | no_such_fixed_cell(Int)
   | sea_level_out_of_range
+  | raised_too_high(Int)  // Holds the cell's number.
+  | too_much_raised
 
 Problem is Shown {
   fn text(self) -> Text {
@@ -43,6 +45,8 @@ Problem is Shown {
       :layer_out_of_range(layer, cell) => "the {layer.name} of cell {cell} isn't from 0 to 65535"
       :no_such_fixed_cell(cell) => "the fixed cell {cell} isn't on the map"
       :sea_level_out_of_range => "the sea level doesn't fit in 32 bits"
+      :raised_too_high(cell) => "the height of cell {cell} wouldn't fit in 32 bits after the rise"
+      :too_much_raised => "the total ground raised would pass 2^60"
     }
   }
 }
@@ -124,7 +128,7 @@ pub fn read_ground(survey: Survey) -> List<Ground> fails Problem {
   cells
 }
 
-fn read_layer(layer: Layer, name: LayerName, size: Size) -> List<u16> fails Problem {
+pub fn read_layer(layer: Layer, name: LayerName, size: Size) -> List<u16> fails Problem {
   match layer {
     :everywhere(number) => List.filled(size, u16.of(number) else fail :layer_out_of_range(name, 0))
     :per_cell(numbers) => {

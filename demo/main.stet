@@ -28,7 +28,7 @@ fn main() -> u8 {
   terrain.age(steps)
   show("after", terrain, size)
 
-  Ledger { removed, deposited, carried_off } = terrain.ledger()
+  Ledger { removed, deposited, carried_off, raised: _ } = terrain.ledger()
   Console.print("{removed} removed = {deposited} deposited + {carried_off} carried off")
   0
 }

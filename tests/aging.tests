@@ -32,7 +32,7 @@ fn diagonal(top: Int, middle: Int, bottom: Int) -> Survey {
 test "the ledger balances, and agrees with the map" (sketch: Sketch, steps: Steps, habits: Habits) {
   survey = each(sketch.survey(), sketch.coast())
   terrain = aged(survey, steps, habits)
-  Ledger { removed, deposited, carried_off } = terrain.ledger()
+  Ledger { removed, deposited, carried_off, raised: _ } = terrain.ledger()
   expect removed == deposited + carried_off
   expect terrain.heights().sum() + carried_off == survey.heights.sum() and carried_off >= 0
   expect terrain.sediment().sum() == deposited
