@@ -71,6 +71,23 @@ fn run(shape: Shape, sea_level: Int?) {
   streams = rivers.sum(stretch => if stretch.joins is none { stretch.sources } else { 0 })
   check(streams == rivers.count(stretch => stretch.sources == 1), "every stream leaves once")
 
+  raise_and_age(edit terrain)
+
   counts = "{land_size} cells of land, {waters.lakes().size} lakes, {rivers.size} stretches"
   Console.print("{shape}: {counts}, in {Clock.monotonic() - start}")
+}
+
+// Each cell rises as far as it can, which takes some to the very top of their range.
+fn raise_and_age(edit terrain: Terrain) {
+  (heights, sediment, before) = (terrain.heights(), terrain.sediment(), terrain.ledger())
+  rises = heights.map(height => min(highest - height, 65_535))
+  terrain.raise(:per_cell(rises))
+  check(terrain.sediment() == sediment, "sediment rides on top")
+  terrain.age(1)
+
+  ledger = terrain.ledger()
+  lost = ledger.carried_off - before.carried_off
+  check(ledger.raised == rises.sum(), "every rise is counted")
+  check(ledger.removed == ledger.deposited + ledger.carried_off, "the raised ledger balances")
+  check(terrain.heights().sum() + lost == heights.sum() + ledger.raised, "no raised ground is lost")
 }

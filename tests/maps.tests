@@ -45,6 +45,17 @@ pub fn Sketch.coast(self) -> Survey {
   Survey { ..survey, sea_level: min(level, (1 << 31) - 1) }
 }
 
+// Random rises that these heights have room for.
+pub fn rises_for(heights: [Int], seed: u32) -> List<Int> {
+  var rng = random.new(seed), rises = List<Int>()
+  for height in heights {
+    rise = [0, 1, 2, rng.below(2000), 65_535][rng.below(5)]
+    rises.push(if height + rise < 1 << 31 { rise } else { 0 })
+  }
+
+  rises
+}
+
 pub fn aged(survey: Survey, steps: Size, habits: Habits = Habits {}) -> Terrain {
   var terrain = Terrain.new(survey)
   terrain.age(steps, habits)

@@ -1,7 +1,9 @@
-// A slow, plain version of aging, which says just how much is cut, crept and dropped in each cell.
+// A slow, plain version of aging and raising, which says just how much ground moves in each cell.
 // All that it takes from the package is where each cell's water goes, so keep its sums its own.
-import erosion { Habits, Survey, Terrain, Waters }
-import ./maps { Sketch, all_cells, distance, hardness_of, is_on_open_edge, rain_on, sea_of }
+import erosion { Habits, Ledger, Survey, Terrain, Waters }
+import ./maps {
+  Sketch, all_cells, distance, hardness_of, is_on_open_edge, rain_on, rises_for, sea_of,
+}
 
 type Steps = Int where 1 <= it <= 6
 
@@ -15,6 +17,7 @@ data PlainTerrain {
   rock: List<Int>,
   wear: List<Int>,
   carried_off: Int = 0,
+  raised: Int = 0,
 }
 
 fn PlainTerrain.new(survey: Survey, habits: Habits) -> PlainTerrain {
@@ -41,6 +44,15 @@ fn PlainTerrain.step(edit self) {
   }
 
   @silt_up(sea, loads)
+}
+
+fn PlainTerrain.raise(edit self, rises: [Int]) {
+  for cell, rise in rises {
+    if @survey.fixed.has(cell) { continue }
+    @heights[cell] += rise
+    @rock[cell] += rise
+    @raised += rise
+  }
 }
 
 fn PlainTerrain.at_least_sea_level(self, height: Int) -> Int {
@@ -195,5 +207,31 @@ test "each step moves just the ground that the plain version does" (
     expect terrain.sediment()
       == all_cells(survey).map(cell => plain.heights[cell] - plain.rock[cell])
     expect terrain.ledger().carried_off == plain.carried_off
+  }
+}
+
+test "rises between the steps leave the ground as the plain version does" (
+  sketch: Sketch,
+  steps: Steps,
+  seed: u32,
+) {
+  survey = each(sketch.survey(), sketch.coast())
+  var terrain = Terrain.new(survey), plain = PlainTerrain.new(survey, Habits {})
+  for turn in 0..steps {
+    rises = rises_for(plain.heights, seed +% u32(turn))
+    terrain.raise(:per_cell(rises))
+    plain.raise(rises)
+    expect terrain.heights() == plain.heights
+
+    terrain.age(1)
+    plain.step()
+    sediment = all_cells(survey).map(cell => plain.heights[cell] - plain.rock[cell])
+    expect terrain.heights() == plain.heights and terrain.sediment() == sediment
+    expect terrain.ledger() == Ledger {
+      removed: sediment.sum() + plain.carried_off,
+      deposited: sediment.sum(),
+      carried_off: plain.carried_off,
+      raised: plain.raised,
+    }
   }
 }

@@ -1,5 +1,5 @@
 import erosion { Habits, Lake, Ledger, Problem, Survey, Terrain }
-import ./maps { aged, coast }
+import ./maps { Sketch, aged, coast, rises_for }
 
 // One row of cells, which is open to the east and has no sea.
 fn row(heights: [Int], fixed: [Int] = []) -> Terrain {
@@ -114,4 +114,38 @@ test "a fixed cell is never too high for a rise, but its number has to be in ran
   expect terrain.raise(:per_cell([65_536, 1])) fails :layer_out_of_range(:rise, 0)
   terrain.raise(:everywhere(65_535))
   expect terrain.heights() == [2_147_483_647, 65_535]
+}
+
+type Call = age | raise_all(u16) | raise_each(u32)
+type Calls = List<Call> where it.size <= 12
+
+// On the extreme maps, most rises for everywhere are refused.
+test "any mix of rain and rises keeps the ledger, the fixed cells and the highest ground" (
+  sketch: Sketch,
+  calls: Calls,
+) {
+  survey = each(sketch.survey(), sketch.coast())
+  var terrain = Terrain.new(survey)
+  for call in calls {
+    (heights, sediment, ledger) = (terrain.heights(), terrain.sediment(), terrain.ledger())
+    match call {
+      :age => terrain.age(2)
+      :raise_each(seed) => terrain.raise(:per_cell(rises_for(heights, seed)))
+      :raise_all(rise) => terrain.raise(:everywhere(rise)) catch :raised_too_high(cell) {
+        expect heights[cell] + rise >= 1 << 31 and terrain.heights() == heights
+      }
+    }
+
+    Ledger { removed, deposited, carried_off, raised } = terrain.ledger()
+    if call is :age {
+      expect terrain.heights().all(height => heights.any(high => high >= height))
+      expect raised == ledger.raised
+    } else {
+      expect terrain.sediment() == sediment and terrain.ledger() == Ledger { ..ledger, raised }
+    }
+
+    expect terrain.heights().sum() == survey.heights.sum() + raised - carried_off
+    expect removed == deposited + carried_off
+    expect survey.fixed.all(cell => terrain.heights()[cell] == survey.heights[cell])
+  }
 }
