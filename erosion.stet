@@ -10,7 +10,7 @@ import ./ground as grounds {
 }
 import ./regions
 import ./rivers
-import ./survey as surveys
+import ./survey as surveys { due_before, due_rise }
 import ./waters as water
 
 pub type Basin = regions.Basin
@@ -51,6 +51,8 @@ pub type Terrain {
   claim @cells.size == @grid.size() and -max_total <= @starting_ground <= max_total
   claim every method { identical(@grid, old @grid) }
 
+internal spec fn Terrain.is_within(self, span: Span) -> Bool { span.holds(@cells) }
+
 // Where the ground has gone since the terrain was made, in units of height on one cell.
 pub data Ledger {
   removed: Int,      // The rock that has been cut away.
@@ -75,6 +77,7 @@ pub fn Terrain.new(survey: Survey) -> Terrain fails Problem {
   claim if succeeds {
     result.heights() == survey.heights
       and result.carried_off == 0
+      and result.raised == 0
       and every ground in result.cells { ground.rock == ground.height }
   }
 
@@ -98,6 +101,7 @@ pub fn Terrain.new(survey: Survey) -> Terrain fails Problem {
 pub fn Terrain.age(edit self, steps: Size, habits: Habits = Habits {}) {
   claim terminates
   claim never panics
+  claim @raised == old @raised
 
   for _ in 0..steps { @carried_off += aging.wear(edit @cells, @grid, habits) }
 }
@@ -105,9 +109,36 @@ pub fn Terrain.age(edit self, steps: Size, habits: Habits = Habits {}) {
 // Lifts each cell's rock by its rise, from 0 to 65,535, with its sediment on top. Fixed cells stay
 // where they are. A rise that's refused changes nothing.
 pub fn Terrain.raise(edit self, rise: Layer) fails Problem {
+  spec before = old @cells
+  spec total_due = due_before(rise, before, before.size)
+
+  claim terminates
+  claim never panics
+  claim succeeds
+    == (surveys.fits(rise, before.size)
+      and (every cell, was in before { was.height + due_rise(rise, before, cell) < 1 << 31 })
+      and old @raised + total_due <= 1 << 60)
+
+  claim if succeeds {
+    every cell, was in before {
+      Ground { height, rock, .. } = @cells[cell]
+      height == was.height + due_rise(rise, before, cell)
+        and height - rock == was.height - was.rock
+        and @cells[cell] == Ground { ..was, height, rock }
+    }
+  }
+
+  claim if succeeds { @raised == old @raised + total_due }
+  claim @ledger() == Ledger { ..(old self).ledger(), raised: @raised }
+  claim if fails or every cell in 0..before.size { due_rise(rise, before, cell) == 0 } {
+    identical(self, old self)
+  }
+
   rises = surveys.read_layer(rise, :rise, @cells.size)
   var total = 0
   for cell, ground in @cells {
+    invariant total == due_before(rise, before, cell) and 0 <= total <= cell * 65_535
+
     lift = ground.lift(rises[cell])
     if Int(ground.height) + lift > i32.max_value() { fail :raised_too_high(cell) }
     total += lift
@@ -115,7 +146,14 @@ pub fn Terrain.raise(edit self, rise: Layer) fails Problem {
 
   if total > max_raised - @raised { fail :too_much_raised }
 
-  for cell, edit ground in @cells { ground.raise(rises[cell]) }
+  for cell in 0..@cells.size {
+    invariant total_height(@cells) == total_height(before) + due_before(rise, before, cell)
+    invariant @cells.sum(ground => ground.rock)
+      == before.sum(ground => ground.rock) + due_before(rise, before, cell)
+
+    @cells[cell].raise(rises[cell])
+  }
+
   @raised += total
 }
 
@@ -130,6 +168,7 @@ pub fn Terrain.ledger(self) -> Ledger {
   claim never panics
   claim result.removed == result.deposited + result.carried_off
   claim result.deposited == @sediment().sum()
+  claim result.raised == @raised
 
   rock = @cells.sum(cell => cell.rock)
   Ledger {

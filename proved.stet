@@ -1,5 +1,5 @@
 // Laws about several calls, as a user makes them. This file is only here for its proofs.
-import ./erosion { Habits, Survey, Terrain }
+import ./erosion { Habits, Layer, Survey, Terrain }
 import ./ground { Span }
 
 // However a terrain is aged, its ledger says just how much ground its heights have lost, and the
@@ -37,5 +37,38 @@ pub fn age_many_times(survey: Survey, calls: [(Size, Habits)]) -> Terrain {
 
   var terrain = Terrain.new(survey)
   for (steps, habits) in calls { terrain.age(steps, habits) }
+  terrain
+}
+
+pub type Call = age(Size, Habits) | raise(Layer)
+
+// However a terrain is aged and raised, and whichever rises are refused, its ledger accounts for
+// its heights, and the cells that its survey fixed are as high as they were.
+pub fn age_and_raise(survey: Survey, calls: [Call]) -> Terrain {
+  claim if succeeds {
+    ledger = result.ledger()
+    result.heights().sum() == survey.heights.sum() + ledger.raised - ledger.carried_off
+  }
+
+  claim if succeeds {
+    every cell in survey.fixed { result.heights()[cell] == survey.heights[cell] }
+  }
+
+  // No cell ends up lower than the survey's lowest.
+  spec lowest = survey.heights.min() else 0
+  claim if succeeds {
+    every height in result.heights() { height >= lowest }
+  }
+
+  var terrain = Terrain.new(survey)
+  for call in calls {
+    invariant terrain.is_within(Span { low: lowest, high: 1 << 31 })
+
+    match call {
+      :age(steps, habits) => terrain.age(steps, habits)
+      :raise(rise) => terrain.raise(rise) catch _ {}
+    }
+  }
+
   terrain
 }

@@ -65,7 +65,7 @@ pub spec fn is_sound(survey: Survey) -> Bool {
     and every cell in survey.fixed { 0 <= cell < size }
 }
 
-spec fn fits(layer: Layer, size: Int) -> Bool {
+pub spec fn fits(layer: Layer, size: Int) -> Bool {
   match layer {
     :everywhere(number) => 0 <= number <= 65_535
     :per_cell(numbers) => numbers.size == size and every number in numbers { 0 <= number <= 65_535 }
@@ -84,6 +84,25 @@ spec fn gives(layer: Layer, cell: Int, value: Int) -> Bool {
   match layer {
     :everywhere(number) => number == value
     :per_cell(numbers) => numbers.get(cell) == value
+  }
+}
+
+// How far a cell has to go up, in a rise that fits the map.
+pub spec fn due_rise(rise: Layer, cells: [Ground], cell: Int) -> Int {
+  ground = cells.get(cell) else return 0
+  if ground.is_fixed { return 0 }
+  match rise {
+    :everywhere(number) => number
+    :per_cell(numbers) => numbers.get(cell) else 0
+  }
+}
+
+// The total that's due to the cells whose numbers are below `end`.
+pub spec fn due_before(rise: Layer, cells: [Ground], end: Int) -> Int {
+  if end <= 0 {
+    0
+  } else {
+    due_before(rise, cells, end - 1) + due_rise(rise, cells, end - 1)
   }
 }
 
