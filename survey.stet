@@ -148,6 +148,11 @@ pub fn read_ground(survey: Survey) -> List<Ground> fails Problem {
 }
 
 pub fn read_layer(layer: Layer, name: LayerName, size: Size) -> List<u16> fails Problem {
+  claim succeeds == fits(layer, size)
+  claim if succeeds {
+    result.size == size and every cell, value in result { gives(layer, cell, value) }
+  }
+
   match layer {
     :everywhere(number) => List.filled(size, u16.of(number) else fail :layer_out_of_range(name, 0))
     :per_cell(numbers) => {
