@@ -138,6 +138,7 @@ pub fn Terrain.raise(edit self, rise: Layer) fails Problem {
   var total = 0
   for cell, ground in @cells {
     invariant total == due_before(rise, before, cell) and 0 <= total <= cell * 65_535
+    invariant every done in 0..cell { before[done].height + due_rise(rise, before, done) < 1 << 31 }
 
     lift = ground.lift(rises[cell])
     if Int(ground.height) + lift > i32.max_value() { fail :raised_too_high(cell) }
@@ -151,6 +152,9 @@ pub fn Terrain.raise(edit self, rise: Layer) fails Problem {
     invariant @cells.sum(ground => ground.rock)
       == before.sum(ground => ground.rock) + due_before(rise, before, cell)
 
+    // This shows quickly that the rise can't overflow.
+    prove @cells[cell] == before[cell]
+      and before[cell].lift(rises[cell]) == due_rise(rise, before, cell)
     @cells[cell].raise(rises[cell])
   }
 
