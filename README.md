@@ -3,8 +3,9 @@
 A Stet package that ages a height grid by running water over it. Rain runs downhill, cuts valleys,
 fills hollows and drops sediment where it slows. You get the worn heights, the lakes, the drainage
 basins and a ranked river network, with every unit of ground accounted for. Give it a sea level, and
-rivers end at the coast and build deltas there. It uses only whole numbers, so the same map always
-ages the same way.
+rivers end at the coast and build deltas there. You can raise the land between spells of rain, so
+that mountains grow as they wear. It uses only whole numbers, so the same map always ages the same
+way.
 
 Add it to a program with `stet add PATH/TO/THIS/FOLDER local/erosion`.
 
@@ -24,6 +25,8 @@ fn main() {
     fixed: [12],  // A dam. The cell in column x of row y is number y * width + x.
   })
 
+  terrain.age(5)
+  terrain.raise(:everywhere(500))  // All but the dam goes up.
   terrain.age(5)
   Console.print("{terrain.heights()}")
   Console.print("{terrain.ledger()}")
@@ -65,8 +68,9 @@ mouth, and a cell that's built up to sea level becomes land. [NOTES.md](NOTES.md
 |-|-|
 | `terrain.age(steps)` | Lets it rain. About 100 steps cut clear valleys, and you can call it again to go on. |
 | `terrain.age(steps, Habits { … })` | The same, with your own `creep` (how fast slopes slump, 30), `settling` (how readily sediment drops, 50) or `sediment_hardness` (against water, 50). |
+| `terrain.raise(rise)` | Lifts the rock by `:everywhere(n)` or `:per_cell(list)`, from 0 to 65,535, with its sediment on top. Fixed cells and the sea level stay where they are. |
 | `terrain.heights()`, `terrain.sediment()` | Each cell's height, and how much of that is sediment. |
-| `terrain.ledger()` | The ground `removed`, `deposited` and `carried_off` since the start. |
+| `terrain.ledger()` | The ground `removed`, `deposited`, `carried_off` and `raised` since the start. |
 | `terrain.waters()` | Works out the drainage as it is now, for the calls below. |
 | `waters.sea()` | The sea's cells, in order of their numbers. |
 | `waters.lakes()` | Each lake's `level`, `spill` cell, `volume` and `cells`, largest first. |
@@ -75,17 +79,31 @@ mouth, and a cell that's built up to sea level becomes land. [NOTES.md](NOTES.md
 | `waters.downstream(cell)`, `route(cell)` | Where a cell's water goes next, and its whole way to the sea or off the map. |
 | `waters.level(cell)`, `flow(cell)` | The height of a cell's lake, sea or ground, and the rain that passes through it. At the default rainfall, a flow of 25,000 is 250 cells' worth. |
 
+`raise` fails with a `Problem`, and changes nothing, if its list is the wrong size, a number is out
+of range, a height would no longer fit in 32 bits, or the total raised would pass 2^60. Water never
+cuts an outlet's rock, so to steepen a map that has no sea, raise its open edges less than the rest.
+
 A step takes about a quarter of a second for each million cells, on one core, and 80 bytes a cell.
 
 ## What's proved
-About the ground, however it's aged:
-- Ground removed equals ground deposited plus ground carried off. What's carried off is exactly what
-  the heights have lost in total, and what's deposited is exactly the sediment on the map.
-- Bedrock never rises, and no cell's sediment is negative.
+About the ground, however it's aged and raised:
+- Ground removed equals ground deposited plus ground carried off. The heights add up to the survey's,
+  plus what's been raised, less what's been carried off. What's deposited is exactly the sediment on
+  the map.
+- Aging never lifts bedrock or adds to the total raised, and no cell's sediment is negative.
 - A cell that the survey fixed never changes height.
-- No cell ends up above the survey's highest or below its lowest.
+- Aging takes no cell above the highest ground that there was before it, raised or not. No cell ends
+  up below the survey's lowest.
 - No cell ends a step below both its former height and the sea level. So land never sinks, and the
   seabed is never cut.
+
+About a rise:
+- Each cell that isn't fixed goes up by exactly its rise, with its sediment as thick as before.
+- The total raised grows by just those rises. The ledger's other three numbers and the sea level stay
+  as they were.
+- It's accepted exactly when it has a number in range for each cell, every height still fits in 32
+  bits, and the total raised is still at most 2^60.
+- A refused rise changes nothing, and nor does a rise of 0.
 
 About the water:
 - `sea` lists, in order, just the cells below sea level that are on an open edge or are joined to
@@ -114,8 +132,8 @@ About the calls:
 - A survey is accepted exactly when it's a rectangle with an open edge, and its numbers are in
   range. Each cell gets and keeps the hardness and rain that it was given, and only those listed are
   fixed.
-- `Terrain.new`, `age`, `ledger`, `waters`, `sea`, `lakes`, `basins` and `rivers` end without a
-  panic or an overflow, and so does `route` for a cell on the map.
+- `Terrain.new`, `age`, `raise`, `ledger`, `waters`, `sea`, `lakes`, `basins` and `rivers` end
+  without a panic or an overflow, and so does `route` for a cell on the map.
 
 The proofs assume that memory doesn't run out, and that Stet's own library works as it says.
 
@@ -127,13 +145,15 @@ The proofs assume that memory doesn't run out, and that Stet's own library works
   left is carried off at an open edge. These are compared with the plain version too.
 - That a delta spreads along the coast, for one river that runs into a level sea.
 - That a sea level at or below the lowest ground gives the same answers as none.
+- That raised rock wears like any other, which is compared with the plain version too.
+- Which `Problem` a refused rise gives, and which cell it names.
 - That a straight slope wears about the same whichever way it faces.
 - Which way water goes across a flat or a lake, or where two ways are equally steep.
 - That each connected body of water is one lake.
 - That no cell is in two stretches, and the order of stretches that tie.
 - A stretch's Strahler `order`.
 - Large maps. A script runs a million cells in each of seven shapes, some with the extreme heights,
-  with and without a sea level.
+  with and without a sea level, and raises each of them.
 
 ## What's checked as it runs
 - That a cell given to `downstream`, `route`, `level` or `flow` is on the map. If not, the call
