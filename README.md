@@ -26,8 +26,6 @@ fn main() {
   })
 
   terrain.age(5)
-  terrain.raise(:everywhere(500))  // All but the dam goes up.
-  terrain.age(5)
   Console.print("{terrain.heights()}")
   Console.print("{terrain.ledger()}")
 
@@ -37,6 +35,10 @@ fn main() {
   for stretch in waters.rivers(min_flow: 200) {
     Console.print("{stretch.cells} is fed by {stretch.sources}")
   }
+
+  terrain.raise(:everywhere(500))  // All but the dam goes up.
+  terrain.age(5)
+  Console.print("{terrain.ledger()}")
 }
 ```
 
