@@ -94,10 +94,10 @@ About the ground, however it's aged and raised:
   the map.
 - Aging never lifts bedrock or adds to the total raised, and no cell's sediment is negative.
 - A cell that the survey fixed never changes height.
-- Aging takes no cell above the highest ground that there was before it, raised or not. No cell ends
-  up below the survey's lowest.
-- No cell ends a step below both its former height and the sea level. So land never sinks, and the
-  seabed is never cut.
+- A call to `age` takes no cell above the highest ground that the map had when the call began. No
+  cell ever ends up below the survey's lowest ground.
+- No step wears a cell down past sea level, or lowers one that's already below it. So land never
+  sinks into the sea, and the seabed is never cut.
 
 About a rise:
 - Each cell that isn't fixed goes up by exactly its rise, with its sediment as thick as before.
@@ -116,19 +116,21 @@ About the water:
   surface never rises.
 - Water takes the steepest way down, measured to the surface of a lake or the sea. It leaves land on
   an open edge exactly where it has no way down.
-- Water stands over land only if it's level with its way out, and has no lower way out. So a
-  hollow is filled exactly to its spill point.
+- Each hollow is filled exactly to its spill point, and no other land is flooded.
 - A cell's flow is the rain on all the cells whose routes pass through it.
 - Each flooded land cell is in one lake, and no dry cell is in any. A lake's cells are at its
   `level`, their depths add up to its `volume`, and they drain over its `spill` cell, which is dry
   ground beside it at that level.
 - Each land cell is in the basin of the outlet or mouth that it drains to, and in no other.
 - A lake or a basin lists its cells in order of their numbers, and none twice.
-- All along a stretch of river, `sources` counts each stream that passes, once. The stretches cover
-  just the land that streams pass, follow the water, and run into the ones that they say they join.
+- A stream rises at each dry cell whose flow is at least `min_flow`, unless one already runs through
+  it. All along a stretch of river, `sources` counts each stream that passes, once.
+- The stretches cover just the land that streams pass, follow the water, and run into the ones that
+  they say they join.
 - A stretch ends only at an outlet, at a mouth or where more streams come in, and its `flow` is that
   of its last cell. At a mouth, it joins nothing. No two stretches begin at the same cell.
-- Lakes and basins are listed from the largest, and stretches from the one with the most sources.
+- Lakes are listed from the one with the most water, basins from the one with the most cells, and
+  stretches from the one with the most sources.
 
 About the calls:
 - A survey is accepted exactly when it's a rectangle with an open edge, and its numbers are in
@@ -148,10 +150,10 @@ The proofs assume that memory doesn't run out, and that Stet's own library works
 - That a delta spreads along the coast, for one river that runs into a level sea.
 - That a sea level at or below the lowest ground gives the same answers as none.
 - That raised rock wears like any other, which is compared with the plain version too.
-- Which `Problem` a refused rise gives, and which cell it names.
+- Which `Problem` a refused survey or rise gives, and which cell it names.
 - That a straight slope wears about the same whichever way it faces.
 - Which way water goes across a flat or a lake, or where two ways are equally steep.
-- That each connected body of water is one lake.
+- That flooded cells that touch are in the same lake, and that separate pools are separate lakes.
 - That no cell is in two stretches, and the order of stretches that tie.
 - A stretch's Strahler `order`.
 - Large maps. A script runs a million cells in each of seven shapes, some with the extreme heights,
