@@ -48,3 +48,48 @@ a map is one row that's open to the east, with the defaults.
 6. **A diagonal wall holds no water.** Take width 3, heights 50, 900, 0, 900, 10, 900, 900, 900, 900,
    and the north edge open. Cell 4 drains to cell 2, between the corners of two cells at 900. So a dam
    that's drawn as a thin diagonal line leaks, with no warning.
+
+## 2027-01-07, a second look, at how the ground moves (c89a708)
+**One bug found,** a small one. No ground is lost by it.
+
+### Bug: water can raise a shallow lake's bed above the lake's surface
+NOTES.md says that "water raises a lake's bed at most halfway to the surface in a step, rounded up".
+Both of these take one step with a `creep` of 0, so only water moves anything. All else is default.
+- **Input:** one row, open to the east, with heights 100000, 990, 1000, 0. Cell 1 is a lake at 1,000.
+  - **Right answer:** cell 1 ends at 995 or less. It does end at 995 if cell 2 is fixed.
+  - **What it did:** 99020, **1688**, 983, 0. A lake that was 10 deep took 698, and is now a mound.
+    With a bed of 983, cell 1 ends at 1,683, but with a bed of 982 it ends at 983.
+- **Input:** width 2, open to the south, with heights 990, 20000, 1000, 100000, 0, 100000. Cell 0 is
+  a lake at 1,000 before the step, and at 1,131 after it.
+  - **Right answer:** cell 0 ends at 995 or less, or 1,061 if the later surface is the one that counts.
+  - **What it did:** cell 0 ends at **1121**.
+
+It happens on ordinary land too. On 128 by 128 cells of random hills, over 30 such steps, about 2% of
+the lake cells in a step rose by more than half of their depth, most of them above their lake's level.
+
+In the first case the lake's spill point is cut to below its bed in the same step. If you want such
+a lake to count as drained already, then it's the rule in NOTES.md that needs changing.
+
+### What I tried
+The first review checked the drainage, so I looked at the aging, from a program that adds the package.
+- One step on each of 6,000 random maps, new or aged, against NOTES.md's rules on lake beds, the
+  seabed, outlets, dry cells, how high sediment piles, and a `settling` of 0. Only the first failed.
+- 4,000 random seas with many mouths, against a separate model of NOTES.md's fans, including loads
+  that are hemmed in. All agreed. Pictures of six coasts with many rivers showed no causeways at sea.
+- Four maps in fine units, turned to face each way, with eight mixes of hardness, rain and habits. The
+  ground removed was within a tenth on slopes, and within a fifth on a plateau and on terraces.
+- Three maps, aged and raised, gave the same answers natively, as JavaScript and as Wasm.
+- Each refusal of a survey but `too_many_cells`, copies of a terrain, and the extremes of `min_flow`.
+- Thirteen more shapes of a million cells, such as one column, fjords, an archipelago and a fixed
+  seabed. A step took 0.15 to 0.7 s. Three maps of 4 million cells took 71 to 84 bytes a cell.
+- I didn't reach the limits of 2^30 cells or 2^60 raised.
+
+### For the owner to decide
+This follows on from the six above. NOTES.md allows it.
+
+7. **A slump in a strait floods the coasts behind it at once.** Take width 3, a sea level of 0, the
+   south edge open, and rows of 100, 100, 100; -5000, -5000, -5000; 20000, -200, 20000; and -5000,
+   -5000, -5000. In one step with the defaults, the cliffs creep into the strait and raise it to 874.
+   The inner sea becomes a lake at 874, and drowns its shore, which is at 98. After 10 steps it's at
+   3,175. On a larger map, straits 3 and 5 cells wide closed within 5 steps. Should creep stop at sea
+   level, as a river's load does?
