@@ -1,9 +1,10 @@
 # Notes
 
 ## Open questions about the spec
-1. Should a rise lift a fixed cell? The ticket says that each cell goes up, but doesn't mention fixed
-   cells, and rule 3 says that they never change height. For now rule 3 wins, so a fixed cell stays
-   behind as the land around it rises, and may end up under a lake.
+1. Should the sea win a tie on a flat that's above sea level too? The ticket says that a way that
+   "leads to the sea" beats one that leads to an outlet, but its case is at sea level. For now the sea
+   wins at any height, by where the whole route ends. So in one row of -5, 7, 7, 7, with sea level 0
+   and both ends open, cell 2 drains west. If only flats at sea level count, it should drain east.
 
 ## Rules that must always hold
 1. No ground appears or vanishes: what's removed equals what's deposited plus what's carried off the
@@ -19,6 +20,7 @@
 7. Aging never takes ground from below sea level. No cell ends a step below both its former height
    and the sea level, so land never sinks and the seabed is never cut.
 8. A refused rise changes nothing, and nor does a rise of 0.
+9. No way off a flat is shorter than the one that the water takes.
 
 ## Other rules
 - Water leaves from land on an open edge only where it has no way down.
@@ -27,12 +29,16 @@
 - Ground that moves twice is counted once. "Removed" is rock that has been cut away, and "deposited"
   is the sediment that lies on the map now, including the seabed.
 - Water runs to any of a cell's eight neighbors, so it slips through a wall that's joined only at
-  its corners. On a slope, a diagonal counts as 1.4 cells.
+  its corners. On a slope or a flat, a diagonal counts as 1.4 cells.
 - Of equally steep ways down, water takes a straight one before a diagonal, and then the first one
   clockwise from the north.
-- A flat drains to its nearest way off, counted in steps, where a diagonal is one step and so is a
-  whole lake. In a lake, currents follow the deepest part of the bed.
-- A lake has one spill point, even if its rim is equally low in several places.
+- A way off a flat ends at a cell that has a way down, at an outlet or in the sea. The step down
+  isn't part of its length. Nor is moving within a lake, but the steps into and out of one are.
+- Of equally short ways from a dry cell, one whose route ends in the sea beats one that ends at an
+  outlet. Then a straight first step beats a diagonal, and then the first clockwise from the north.
+- A lake has one spill point, which is on its shortest way off, even if its rim is equally low in
+  several places. The sea wins a tie there too, and any other goes the same way each time.
+- In a lake, currents follow the deepest part of the bed.
 - A hollow is a lake even if no rain falls on it, and no water evaporates.
 - Water doesn't cut an outlet's rock, since there's nothing below it to cut toward. So a lake that's
   held in by the edge of the map silts up, but doesn't drain. It only falls if that rim creeps.
@@ -59,15 +65,16 @@
   below that level, by sides or corners. All else is land, including lakes and cells at sea level.
 - The sea follows the ground as it is now. A hollow that's cut off from it, however low, is a lake.
 - A sea cell's water level is the sea level. It's in no lake, basin or stretch of river.
-- Steepness is measured to the sea's surface, and the sea is a way off a flat at sea level. It
-  wins a tie with an outlet, but land at sea level on an open edge is itself an outlet.
+- Steepness is measured to the sea's surface, and the sea is a way off a flat at sea level. Land at
+  sea level on an open edge is itself an outlet.
 - A route ends at its first sea cell, which has nothing downstream. That cell's flow counts it.
 - A land cell that runs straight into the sea is a mouth. It's the outlet of its own basin, and a
   stretch that reaches it ends there and joins nothing.
 - Water cuts no lower than sea level, anywhere. An outlet's sediment is cut toward its rock or the
   sea level, whichever is higher.
 - Ground at or below sea level doesn't creep. Higher ground creeps onto any neighbor below sea level
-  as if that neighbor stood at sea level.
+  as if that neighbor stood at sea level. That may close a strait, and the sea behind it is then a
+  lake.
 - A load that enters the sea travels on through neighboring sea cells to an open edge. In a step,
   each takes all that it can, up to half of its depth, rounded up. Fixed cells take none. Nor does a
   sea cell on an open edge: the load that reaches it is carried off.
@@ -84,8 +91,8 @@
 ### Raising the land
 - A rise lifts each cell's rock at once, on dry land, under a lake or under the sea. Its sediment
   rides on top, as thick as before, and it keeps any wear of less than a unit. The sea level stays.
-- A fixed cell's rise has to be in range, but is then ignored. It isn't counted as raised, and can't
-  make that cell too high.
+- A rise never lifts a fixed cell. Its number has to be in range, but is then ignored. It isn't
+  counted as raised, and can't make that cell too high.
 - Raising adds to the ledger's total raised, and leaves its other three numbers as they were. Raised
   rock that's cut away later counts as removed.
 - A rise is refused for the first of these that applies: its list is the wrong size, a number isn't
