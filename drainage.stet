@@ -1,5 +1,5 @@
 // The way that water takes from every cell to the sea or an open edge.
-part catchment, flood
+part catchment, flats, flood
 
 import ./grid as grids { Grid, Run, max_cells }
 import ./ground { Ground, max_flow }
@@ -110,6 +110,7 @@ pub fn Drainage.of(grid: Grid, cells: [Ground]) -> Drainage {
   claim identical(result.grid, grid)
   claim is_all_sea(grid, cells, result.sea) and is_whole_sea(grid, cells, result.sea)
   claim every cell, ground in cells { result.is_filled_right(cell, ground.height) }
+  claim result.has_no_shortcut(cells)
 
   rising = by_height(cells)
   var flood = Flood.new(grid, cells, find_sea(grid, cells))

@@ -206,6 +206,9 @@ pub fn Terrain.waters(self) -> Waters {
         })
   }
 
+  // No way off a flat is shorter than the one that the water takes.
+  claim result.has_no_shortcut(@cells)
+
   claim every cell in 0..@cells.size { result.flow(cell) == result.rain_through(cell, @cells) }
   claim every cell, height in @heights() {
     result.depth(cell) == if result.is_sea(cell) { 0 } else { result.level(cell) - height }

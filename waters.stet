@@ -18,6 +18,7 @@ pub type Waters {
 internal fn Waters.of(grid: Grid, cells: [Ground]) -> Waters {
   claim identical(result.grid(), grid) and result.has_the_sea_of(cells)
   claim every cell, ground in cells { result.drainage.is_filled_right(cell, ground.height) }
+  claim result.has_no_shortcut(cells)
   claim every cell in 0..cells.size { result.flow(cell) == result.rain_through(cell, cells) }
   claim every cell, ground in cells {
     result.depth(cell) == if result.is_sea(cell) { 0 } else { result.level(cell) - ground.height }
@@ -38,6 +39,10 @@ internal spec fn Waters.is_sea(self, cell: Int) -> Bool { @drainage.is_sea(cell)
 
 internal spec fn Waters.has_the_sea_of(self, cells: [Ground]) -> Bool {
   is_all_sea(@grid(), cells, @drainage.sea) and is_whole_sea(@grid(), cells, @drainage.sea)
+}
+
+internal spec fn Waters.has_no_shortcut(self, cells: [Ground]) -> Bool {
+  @drainage.has_no_shortcut(cells)
 }
 
 // The total of the rain on every cell whose water reaches this one, each counted once.

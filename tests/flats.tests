@@ -1,4 +1,7 @@
-import erosion { Lake, Survey, Terrain }
+import erosion { Lake, Survey, Terrain, Waters }
+import random
+
+import ./maps { Sketch, all_cells, distance, is_on_open_edge, neighbors, sea_of }
 
 fn plateau() -> Survey {
   heights = List.filled_by(21 * 21, cell => if cell < 420 { 1000 } else { 0 })
@@ -53,4 +56,94 @@ test "the sea wins a tie on a flat above it too, and at a lake's rim" {
   heights: List<Int> = [-5, 3, 7, middle, 7, 3, 2]
   waters = Terrain.new(row(if is_mirrored { heights.reversed() } else { heights }, 0)).waters()
   expect waters.route(3) == if is_mirrored { [3, 4, 5, 6] } else { [3, 2, 1, 0] }
+}
+
+// Mostly level ground, with some walls and pits. Its sea is at that level, lower or missing.
+fn plain(sketch: Sketch, sea_level: Int?) -> Survey {
+  var rng = random.new(sketch.seed), survey = Survey { ..sketch.survey(), sea_level }
+  for edit height in survey.heights { height = [7, 7, 7, 7, 7, 7, 7, 90, 5, 0][rng.below(10)] }
+  survey
+}
+
+// The sketch with its lakes filled in, which makes flats of every shape.
+fn filled(sketch: Sketch) -> Survey {
+  survey = sketch.survey()
+  waters = Terrain.new(survey).waters()
+  Survey { ..survey, heights: all_cells(survey).map(cell => waters.level(cell)) }
+}
+
+fn each_map(sketch: Sketch) -> Survey {
+  each(
+    sketch.survey(),
+    sketch.coast(),
+    filled(sketch),
+    plain(sketch, none),
+    plain(sketch, 7),
+    plain(sketch, 3),
+  )
+}
+
+fn step(survey: Survey, waters: Waters, from: Int, to: Int) -> Int {
+  is_in_lake = [from, to].all(cell => survey.heights[cell] < waters.level(cell))
+  if is_in_lake { 0 } else { distance(survey, from, to) }
+}
+
+fn level_beside(survey: Survey, waters: Waters, cell: Int) -> List<Int> {
+  neighbors(survey, cell).filter(other => waters.level(other) == waters.level(cell))
+}
+
+// The length of each cell's shortest way off its flat, found by shortening ways until none changes.
+fn shortest_lengths(survey: Survey, waters: Waters) -> List<Int> {
+  sea = sea_of(survey)
+  var lengths = all_cells(survey).map(cell => {
+    has_way_down = neighbors(survey, cell).any(other => waters.level(other) < waters.level(cell))
+    if has_way_down or sea.has(cell) or is_on_open_edge(survey, cell) { 0 } else { 1_000_000 }
+  })
+
+  beside = all_cells(survey).map(cell => level_beside(survey, waters, cell))
+  loop {
+    before = copy lengths
+    for cell, others in beside {
+      for other in others {
+        lengths[cell] = min(lengths[cell], step(survey, waters, cell, other) + lengths[other])
+      }
+    }
+
+    if lengths == before { return lengths }
+  }
+}
+
+test "no way off a flat is shorter than the one that the water takes" (sketch: Sketch) {
+  survey = each_map(sketch)
+  waters = Terrain.new(survey).waters()
+  for cell, shortest in shortest_lengths(survey, waters) {
+    way = waters.route(cell).filter(on => waters.level(on) == waters.level(cell))
+    var length = 0
+    for turn in 1..way.size { length += step(survey, waters, way[turn - 1], way[turn]) }
+    expect length == shortest
+  }
+}
+
+test "a tie goes to the sea, then to a straight step, then clockwise from the north" (
+  sketch: Sketch,
+) {
+  survey = each_map(sketch)
+  waters = Terrain.new(survey).waters()
+  (lengths, sea) = (shortest_lengths(survey, waters), sea_of(survey))
+  misses_sea = all_cells(survey).map(cell => not waters.route(cell).any(on => sea.has(on)))
+  compass = [(0, -1), (1, 0), (0, 1), (-1, 0), (1, -1), (1, 1), (-1, 1), (-1, -1)]
+  width = survey.width
+  for cell, length in lengths {
+    if length == 0 { continue }
+    ways = level_beside(survey, waters, cell)
+      .filter(other => step(survey, waters, cell, other) + lengths[other] == length)
+
+    // A lake's ties only have to go to the sea, since its currents follow its bed.
+    expect misses_sea[cell] == ways.all(other => misses_sea[other])
+    if survey.heights[cell] < waters.level(cell) { continue }
+    expect waters.downstream(cell) == ways.min_by(other => {
+      offset = (other % width - cell % width, other / width - cell / width)
+      (misses_sea[other], compass.find(offset) else panic("they touch"))
+    })
+  }
 }
