@@ -119,6 +119,7 @@ pub fn Drainage.of(grid: Grid, cells: [Ground]) -> Drainage {
     invariant identical(flood.grid, grid)
       and identical(flood.cells, cells)
       and identical(flood.sea, sea)
+    invariant flood.costs_at_most(1) and flood.has_whole_lakes(flood.links.size)
     invariant every done in 0..at { flood.is_accounted_for(rising[done].1) }
     invariant every later in at..rising.size {
       if rising[later].0 >= grid.sea_level {
@@ -137,13 +138,17 @@ pub fn Drainage.of(grid: Grid, cells: [Ground]) -> Drainage {
       flood.tide = height
     }
 
+    prove every done in 0..at { flood.is_accounted_for(rising[done].1) }
     flood.link_downhill(cell)
   }
 
   flood.spread()
   proof covers_the_map(flood)
   positions = flood.spots.map(spot => spot.position)
-  Drainage { grid, links: take flood.links, positions, sea: take flood.sea }
+  spec costs = flood.costs
+  drainage = Drainage { grid, links: take flood.links, positions, sea: take flood.sea }
+  proof cheapest_is_shortest(drainage, cells, costs)
+  drainage
 }
 
 // Each cell's height and number, from the lowest.

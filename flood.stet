@@ -20,7 +20,10 @@ type Flood {
   sea: List<u32>,
   tide: i32,
   links: List<Link>,
-  // The positions of links that may have a flat or a hollow beside them.
+  // Each link's cost is twice the length of its way off its flat, plus 1 if its route misses the
+  // sea. So the shorter of two ways is the cheaper, and the sea wins a tie.
+  costs: List<Int>,
+  // The positions of links that may have a flat or a hollow beside them, from the cheapest.
   shore: Deque<u32>,
 }
   claim @spots.size == @grid.size() and @cells.size == @spots.size
@@ -40,6 +43,9 @@ type Flood {
   claim every at, link in @links { at < @sea.size or drains(@grid, @links, at, link) }
   claim every link in @links { is_steepest(@grid, @links, @spots, link) }
   claim every at in @shore.items() { at < @links.size and @links[at].level == @tide }
+  claim are_costs(@grid, @cells, @links, @costs)
+  claim every at, link in @links { is_cheapest(@grid, @cells, @links, @costs, link, @costs[at]) }
+  claim is_in_order(@shore.items(), @costs)
   // The tide has nowhere left to spread, except from the shore.
   claim every cell, spot in @spots {
     every other, beside in @spots {
@@ -75,6 +81,7 @@ fn Flood.new(grid: Grid, cells: [Ground], take sea: List<u32>) -> Flood {
   claim never panics
   claim identical(result.grid, grid) and identical(result.cells, cells)
   claim identical(result.sea, old sea) and result.tide == grid.sea_level
+  claim result.costs_at_most(1) and result.has_whole_lakes(result.links.size)
   claim every cell, ground in cells {
     if ground.height < grid.sea_level {
       result.is_accounted_for(cell)
@@ -106,20 +113,26 @@ fn Flood.new(grid: Grid, cells: [Ground], take sea: List<u32>) -> Flood {
     shore.push_back(u32(at))
   }
 
-  links = sea.map(cell => Link { cell, level: tide, next: none, run: 10 })
-  Flood { grid, cells: proof_only(copy cells), spots, sea, tide, links, shore }
+  var links = sea.map(cell => Link { cell, level: tide, next: none, run: 10 })
+  var costs = List.filled(sea.size, 0)
+  links.reserve(cells.size - sea.size)
+  costs.reserve(cells.size - sea.size)
+  Flood { grid, cells: proof_only(copy cells), spots, sea, tide, links, costs, shore }
 }
 
 fn Flood.prefetch_around(self, cell: Int) {
   for row in -1..=1 { @spots.prefetch(cell + row * @grid.width) }
 }
 
-fn Flood.add(edit self, link: Link, is_shore: Bool) {
+fn Flood.add(edit self, link: Link, cost: Int, is_shore: Bool) {
   proved require link.cell < @spots.size and @spots[link.cell].position == unlinked
   proved require link.level == @tide and drains(@grid, @links, @links.size, link)
   proved require is_steepest(@grid, @links, @spots, link)
   proved require @spots[link.cell].level == @tide
     or (@spots[link.cell].level < @tide and link.next is some(next) and @links[next].level == @tide)
+  proved require is_cost_of(@grid, @cells, @links, @costs, @links.size, link, cost)
+  proved require is_cheapest(@grid, @cells, @links, @costs, link, cost)
+  proved require @costs_at_most(max(cost, 1))
   proved require is_shore or every other, beside in @spots {
     if beside.position == unlinked and @grid.touches(link.cell, other) { beside.level > @tide }
   }
@@ -130,26 +143,30 @@ fn Flood.add(edit self, link: Link, is_shore: Bool) {
     and identical(@sea, old @sea)
     and @tide == old @tide
     and @links == old @links + [link]
+    and @costs == old @costs + [cost]
   claim @spots == (old @spots).with_item_at(link.cell, Spot {
     level: link.level,
     position: u32(old @links.size),
   })
 
-  claim (old @shore.items()).is_prefix_of(@shore.items())
-  claim if is_shore { @work_left() == (old self).work_left() }
+  claim if is_shore and cost > 0 { @grew_from(old self) }
 
   position = Position(@links.size)
   @spots[link.cell] = Spot { level: link.level, position }
   @links.push(link)
-  if is_shore { @shore.push_back(position) }
+  @costs.push(cost)
+  if not is_shore { return }
+  if cost == 0 { @shore.push_front(position) } else { @shore.push_back(position) }
 }
 
 // Links a cell that's level with the tide down its steepest slope, or makes it an outlet. If it can
 // be neither, it's on a flat or in a hollow, and is left for `spread` to reach.
 fn Flood.link_downhill(edit self, cell: u32) {
   proved require cell < @spots.size and @spots[cell] == Spot { level: @tide, position: unlinked }
+  proved require @costs_at_most(1) and @has_whole_lakes(@links.size)
   claim never panics
-  claim @spread_from(old self) and @is_accounted_for(cell)
+  claim @spread_from(old self) and @is_accounted_for(cell) and @accounts_for_all_of(old self)
+  claim @costs_at_most(1) and @has_whole_lakes(@links.size)
   claim every other in 0..@spots.size { other == cell or @spots[other] == (old @spots)[other] }
 
   var link = Link { cell, level: @tide, next: none, run: 10 }, steepest_drop = 0, is_shore = false
@@ -186,77 +203,169 @@ fn Flood.link_downhill(edit self, cell: u32) {
     is_shore |= (spot.position == unlinked) & (drop >= 0)
   }
 
-  if link.next is not none or @grid.is_open(cell) { @add(link, is_shore) }
+  if link.next is some(next) {
+    @add(link, @costs[next] % 2, is_shore)
+  } else if @grid.is_open(cell) {
+    @add(link, 1, is_shore)
+  }
 }
 
-// Links the flats and hollows that can be reached from the shore, nearest first.
+// Links the flats and hollows that can be reached from the shore, cheapest first.
 fn Flood.spread(edit self) {
-  proved require @has_no_slope_left()
+  proved require @has_no_slope_left() and @costs_at_most(1) and @has_whole_lakes(@links.size)
   claim terminates
   claim never panics
-  claim @spread_from(old self) and @shore.items().size == 0
+  claim @spread_from(old self) and @shore.items().size == 0 and @has_whole_lakes(@links.size)
+  claim @accounts_for_all_of(old self)
 
-  while @shore.first() is some(at) {
-    decreases @work_left()
-
-    around = @grid.around(@links[at].cell)
-    spec before = self
-    for turn, neighbor in around {
-      invariant @has_no_slope_left() and @work_left() == before.work_left()
-      invariant @spread_from(before)
-        and before.links.is_prefix_of(@links)
-        and before.shore.items().is_prefix_of(@shore.items())
-      invariant every seen in 0..turn {
-        @spots[around[seen].cell].position != unlinked or @spots[around[seen].cell].level > @tide
-      }
-
-      spot = @spots[neighbor.cell]
-      if spot.position == unlinked and spot.level <= @tide {
-        proof has_no_way_down(self, neighbor.cell)
-        @add(
-          Link { cell: u32(neighbor.cell), level: @tide, next: at, run: neighbor.run },
-          is_shore: true,
-        )
-        if spot.level < @tide { @fill_hollow() }
+  // Each link on the shore has two turns, one for its sides and a later one for its corners. Taking
+  // the cheaper turn each time keeps the shore in order, with no heap.
+  var sides_done = 0
+  while @shore.first() is some(first) {
+    decreases 2 * @work_left() - sides_done
+    invariant @spread_from(old self) and @has_no_slope_left() and @has_whole_lakes(@links.size)
+    invariant 0 <= sides_done <= @shore.items().size
+    invariant every turn, at in @shore.items() {
+      if turn < sides_done {
+        @has_spread_by(at, 10) and @costs_at_most(@costs[at] + 28)
+      } else {
+        @costs_at_most(@costs[at] + 20)
       }
     }
 
-    @shore.pop_front()
+    if @shore.get(sides_done) is some(at) and @cost_by(at, 10) <= @cost_by(first, 14) {
+      @spread_by(at, 10)
+      sides_done += 1
+    } else {
+      @spread_by(first, 14)
+      @shore.pop_front()
+      sides_done -= 1
+    }
   }
+}
+
+// The cost of a way that comes to this position by a step of this length.
+fn Flood.cost_by(self, at: u32, run: Run) -> Int {
+  proved require at < @links.size
+
+  @costs[at] + 2 * Int(run)
+}
+
+// Links the flats and hollows that are one step of this length from a position.
+inline fn Flood.spread_by(edit self, at: u32, run: Run) {
+  proved require at < @links.size and @links[at].level == @tide
+  proved require @is_front(@cost_by(at, run))
+  proved require @has_no_slope_left() and @has_whole_lakes(@links.size)
+  claim terminates
+  claim never panics
+  claim @grew_from(old self) and @has_spread_by(at, run)
+  claim @costs_at_most(@cost_by(at, run)) and @has_whole_lakes(@links.size)
+  claim every later in old @links.size..@links.size { @costs[later] == @cost_by(at, run) }
+
+  cost = @cost_by(at, run)
+  around = @grid.around(@links[at].cell)
+  for turn, neighbor in around {
+    invariant @grew_from(old self) and @has_no_slope_left()
+    invariant @is_front(cost) and @has_whole_lakes(@links.size)
+    invariant every later in old @links.size..@links.size { @costs[later] == cost }
+    invariant every seen in 0..turn {
+      around[seen].run != run
+        or @spots[around[seen].cell].position != unlinked
+        or @spots[around[seen].cell].level > @tide
+    }
+
+    spot = @spots[neighbor.cell]
+    if neighbor.run == run and spot.position == unlinked and spot.level <= @tide {
+      proof has_no_way_down(self, neighbor.cell)
+      @add(@first_way_off(u32(neighbor.cell), cost), cost, is_shore: true)
+      if spot.level < @tide { @fill_hollow() }
+    }
+  }
+}
+
+// Several neighbors may offer a cell a way at this cost, and its water takes the first.
+fn Flood.first_way_off(self, cell: u32, cost: Int) -> Link {
+  proved require cell < @spots.size and @spots[cell].position == unlinked
+  proved require any at, link in @links {
+    @grid.touches(cell, link.cell) and @costs[at] + 2 * @grid.run(cell, link.cell) == cost
+  }
+
+  claim never panics
+  claim result.cell == cell and result.level == @tide
+  claim result.next is some(next)
+    and next < @links.size
+    and @grid.touches(cell, @links[next].cell)
+    and result.run == @grid.run(cell, @links[next].cell)
+    and @cost_by(next, result.run) == cost
+
+  around = @grid.around(cell)
+  for turn, neighbor in around {
+    invariant every seen in 0..turn {
+      at = @spots[around[seen].cell].position
+      at == unlinked or @cost_by(at, around[seen].run) != cost
+    }
+
+    next = @spots[neighbor.cell].position
+    if next != unlinked and @cost_by(next, neighbor.run) == cost {
+      return Link { cell, level: @tide, next, run: neighbor.run }
+    }
+  }
+
+  panic("the tide came from a neighbor")
 }
 
 // Links the rest of the hollow that the last link is in. Doing that at once gives a lake one spill
 // point, even if its rim is equally low in several places.
 fn Flood.fill_hollow(edit self) {
   proved require @links.size > 0 and @links[@links.size - 1].level == @tide
-  proved require @has_no_slope_left()
+  spec first = old @links.size - 1
+  spec cost = (old @costs)[first]
+
+  proved require is_under(@cells, @links[@links.size - 1].cell, @tide)
+  proved require @costs[@links.size - 1] > 0 and @is_front(@costs[@links.size - 1])
+  proved require @has_no_slope_left() and @has_whole_lakes(@links.size - 1)
   claim terminates
   claim never panics
-  claim @spread_from(old self) and @work_left() == (old self).work_left()
-  claim (old @links).is_prefix_of(@links) and (old @shore.items()).is_prefix_of(@shore.items())
+  claim @grew_from(old self) and @is_front(cost) and @has_whole_lakes(@links.size)
+  claim every later in first..@links.size { @costs[later] == cost }
 
   // Going on from the deepest cell makes currents follow the lake's bed. The shortest way across
   // would lay its sediment in straight lines.
   var waiting = Heap<(i32, u32)>(), at = u32(@links.size - 1)
   loop {
     decreases @spots.size - @links.size + waiting.items().size
-    invariant every entry in waiting.items() {
-      entry.1 < @links.size and @links[entry.1].level == @tide
+    invariant every entry in waiting.items() { first <= entry.1 < @links.size }
+
+    invariant first <= at < @links.size and @is_lake_from(first, cost)
+    invariant @grew_from(old self) and @is_front(cost) and @has_whole_lakes(first)
+    invariant every later in first..@links.size {
+      later == at or @has_filled_around(later) or any entry in waiting.items() { entry.1 == later }
     }
 
-    invariant at < @links.size and @links[at].level == @tide
-    invariant @spread_from(old self) and @work_left() == (old self).work_left()
-
-    cell = @links[at].cell
+    around = @grid.around(@links[at].cell)
     spec followed = @links.size - waiting.items().size
-    for neighbor in @grid.around(cell) {
+    for turn, neighbor in around {
       invariant @links.size - waiting.items().size == followed
+      invariant every entry in waiting.items() { first <= entry.1 < @links.size }
+      invariant first <= at < @links.size and @is_lake_from(first, cost)
+      invariant around == @grid.around(@links[at].cell)
+      invariant @grew_from(old self) and @is_front(cost) and @has_whole_lakes(first)
+      invariant every later in first..@links.size {
+        later == at
+          or @has_filled_around(later)
+          or any entry in waiting.items() { entry.1 == later }
+      }
+
+      invariant every seen in 0..turn {
+        @spots[around[seen].cell].position != unlinked or @spots[around[seen].cell].level >= @tide
+      }
 
       spot = @spots[neighbor.cell]
       if spot.position == unlinked and spot.level < @tide {
         waiting.push((spot.level, u32(@links.size)), (a, b) => a < b)
         @add(
           Link { cell: u32(neighbor.cell), level: @tide, next: at, run: neighbor.run },
+          @costs[at],
           is_shore: true,
         )
       }
@@ -283,6 +392,18 @@ spec fn Flood.spread_from(self, before: Flood) -> Bool {
     }
 }
 
+// The same, and those cells have joined the back of the shore.
+spec fn Flood.grew_from(self, before: Flood) -> Bool {
+  @spread_from(before)
+    and @work_left() == before.work_left()
+    and before.links.is_prefix_of(@links)
+    and before.costs.is_prefix_of(@costs)
+    and before.shore.items().is_prefix_of(@shore.items())
+    and every turn in before.shore.items().size..@shore.items().size {
+      @shore.items()[turn] == before.links.size + turn - before.shore.items().size
+    }
+}
+
 // Each cell that isn't linked yet comes to the shore at most once.
 spec fn Flood.work_left(self) -> Int { @spots.size - @links.size + @shore.items().size }
 
@@ -299,6 +420,12 @@ spec fn is_enclosed(grid: Grid, spots: [Spot], cell: Int) -> Bool {
 spec fn Flood.is_accounted_for(self, cell: Int) -> Bool {
   spot = @spots.get(cell) else return false
   spot.position != unlinked or (spot.level <= @tide and is_enclosed(@grid, @spots, cell))
+}
+
+spec fn Flood.accounts_for_all_of(self, before: Flood) -> Bool {
+  every cell in 0..before.spots.size {
+    if before.is_accounted_for(cell) { @is_accounted_for(cell) }
+  }
 }
 
 // Each cell that the tide has risen to is accounted for, so any that isn't linked has no way down.

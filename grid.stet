@@ -111,6 +111,11 @@ pub proof fn has_an_open_corner(grid: Grid) {
   claim grid.is_open(0) or grid.is_open(grid.size() - 1)
 }
 
+pub proof fn being_in_line_is_mutual(grid: Grid, a: Int, b: Int) {
+  about grid.are_in_line(a, b)
+  claim grid.are_in_line(a, b) == grid.are_in_line(b, a)
+}
+
 pub proof fn touching_is_mutual(grid: Grid, a: Int, b: Int) {
   about grid.touches(a, b)
   claim grid.touches(a, b) == grid.touches(b, a)

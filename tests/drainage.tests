@@ -84,37 +84,6 @@ test "a flat drains to its nearest way off" {
   expect waters.route(2) == [2, 1, 0] and waters.route(3) == [3, 4, 5]
 }
 
-test "water crosses a flat in the fewest steps" (sketch: Sketch) {
-  // Filling the lakes in makes flats of every shape.
-  hollow = Terrain.new(sketch.survey()).waters()
-  heights = all_cells(sketch.survey()).map(cell => hollow.level(cell))
-  survey = Survey { ..sketch.survey(), heights }
-
-  waters = Terrain.new(survey).waters()
-  steps =
-    all_cells(survey).map(cell => waters.route(cell).count(on => heights[on] == heights[cell]))
-  for cell, height in heights {
-    expect neighbors(survey, cell)
-      .all(other => heights[other] != height or steps[cell] <= steps[other] + 1)
-  }
-}
-
-test "on a flat, a whole lake counts as one step" (sketch: Sketch) {
-  survey = sketch.survey()
-  waters = Terrain.new(survey).waters()
-  lakes = waters.lakes()
-  steps = all_cells(survey).map(cell => {
-    level_part = waters.route(cell).filter(on => waters.level(on) == waters.level(cell))
-    level_part.count(on => survey.heights[on] == waters.level(on))
-      + lakes.count(lake => level_part.any(on => lake.cells.has(on)))
-  })
-
-  for cell in all_cells(survey) {
-    expect neighbors(survey, cell)
-      .all(other => waters.level(other) != waters.level(cell) or steps[cell] <= steps[other] + 1)
-  }
-}
-
 test "a flat drains through a long lake before a shorter way over dry ground" {
   heights = [5, 1, 1, 1, 1, 1, 1, 1, 5, 5, 5, 5]
   waters = Terrain.new(Survey { width: 12, heights, open_edges: [:west, :east] }).waters()
