@@ -153,3 +153,32 @@ proof fn cheapest_is_shortest(drainage: Drainage, cells: [Ground], costs: [Int])
     cost_gives_length(drainage, cells, costs, at)
   }
 }
+
+// The length of a way through these positions, if it goes from neighbor to neighbor at one level.
+spec fn Drainage.length_along(self, cells: [Ground], way: [Size]) -> Int? {
+  link = try @links.get(try way.first())
+  if way.size == 1 { return 0 }
+  next = try @links.get(way[1])
+  if next.level != link.level or not @grid.touches(link.cell, next.cell) { return none }
+  rest = try @length_along(cells, way[1..])
+  step_length(@grid, cells, link.level, link.cell, next.cell) + rest
+}
+
+// The sea, an open edge and any cell with a lower neighbor are the ways off a flat.
+spec fn Drainage.is_way_off(self, at: Int) -> Bool {
+  link = @links.get(at) else return false
+  at < @sea.size or @grid.is_open(link.cell) or any beside in @links {
+    @grid.touches(link.cell, beside.cell) and beside.level < link.level
+  }
+}
+
+// If no single step is a shortcut, then no whole way off is shorter than the water's.
+pub proof fn no_way_off_is_shorter(drainage: Drainage, cells: [Ground], way: [Size]) {
+  require drainage.has_no_shortcut(cells)
+  claim if drainage.length_along(cells, way) is some(length)
+      and drainage.is_way_off(way[way.size - 1]) {
+    drainage.length_off(cells, way[0]) <= length
+  }
+
+  if way.size > 1 { no_way_off_is_shorter(drainage, cells, way[1..]) }
+}
