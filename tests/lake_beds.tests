@@ -1,0 +1,18 @@
+import erosion { Habits, Ledger, Survey }
+import ./maps { aged, coast }
+
+const no_creep = Habits { creep: 0 }
+
+test "a shallow lake's bed rises at most halfway, though its spill point is cut" {
+  (bed, after, deposited) = each((990, 995, 17), (983, 992, 18), (982, 983, 1))
+  terrain = aged(coast([100_000, bed, 1000, 0], none), 1, no_creep)
+  expect terrain.heights() == [99_020, after, after, 0]
+  expect terrain.ledger() == Ledger { removed: 997, deposited, carried_off: 997 - deposited }
+}
+
+test "a shallow lake's bed rises at most halfway, though its spill point is built up" {
+  heights: List<Int> = [990, 20_000, 1000, 100_000, 0, 100_000]
+  terrain = aged(Survey { width: 2, heights, open_edges: [:south] }, 1, no_creep)
+  expect terrain.heights() == [995, 19_812, 1201, 99_020, 0, 99_010]
+  expect terrain.ledger() == Ledger { removed: 2177, deposited: 225, carried_off: 1952 }
+}
