@@ -1,5 +1,5 @@
 // One step of aging: slopes creep, the water cuts its bed, and it carries what it cut downstream.
-import ./deltas { build_deltas }
+import ./deltas { build_deltas, is_under_water }
 import ./drainage { Drainage, Link, lookahead }
 import ./grid { Grid, max_cells }
 import ./ground {
@@ -47,9 +47,31 @@ pub fn wear(edit cells: [Ground], grid: Grid, habits: Habits) -> Int {
   }
 
   creep(edit cells, grid.width, grid.sea_level, habits)
-  drainage = Drainage.of(grid, cells)
+  run_water(edit cells, Drainage.of(grid, cells), habits)
+}
+
+// The water's part of a step, over ground that has crept already.
+fn run_water(edit cells: [Ground], drainage: Drainage, habits: Habits) -> Int {
+  proved require is_under_water(cells, drainage)
+  claim terminates
+  claim never panics
+  claim total_height(cells) + result == total_height(old cells) and result >= 0
+  claim keeps_low_ground(old cells, cells, drainage.grid.sea_level)
+  claim keeps_fixed(old cells, cells) and only_wears(old cells, cells)
+  claim every span: Span {
+    if span.holds(old cells) { span.holds(cells) }
+  }
+
+  // No lake's bed ends up more than halfway to the surface that it had, rounded up.
+  claim every at, link in drainage.links {
+    bed = Int((old cells)[link.cell].height)
+    if at >= drainage.sea.size and bed < link.level {
+      2 * (cells[link.cell].height - bed) <= link.level - bed + 1
+    }
+  }
+
   flows = drainage.flows(cells)
-  var waters = cut_beds(edit cells, drainage.links, flows, grid.sea_level, habits)
+  var waters = cut_beds(edit cells, drainage.links, flows, drainage.grid.sea_level, habits)
   sea_size = drainage.sea.size
   from_land = carry_loads(edit cells, edit waters, drainage.links, flows, sea_size, habits)
   from_sea = build_deltas(edit cells, drainage, waters[..sea_size].map(water => water.load))

@@ -2,7 +2,7 @@
 // All that it takes from the package is where each cell's water goes, so keep its sums its own.
 import erosion { Habits, Ledger, Survey, Terrain, Waters }
 import ./maps {
-  Sketch, all_cells, distance, hardness_of, is_on_open_edge, rain_on, rises_for, sea_of,
+  Sketch, aged, all_cells, distance, hardness_of, is_on_open_edge, rain_on, rises_for, sea_of,
 }
 
 type Steps = Int where 1 <= it <= 6
@@ -25,14 +25,17 @@ fn PlainTerrain.new(survey: Survey, habits: Habits) -> PlainTerrain {
   PlainTerrain { survey, habits, heights: survey.heights, rock: survey.heights, wear }
 }
 
-fn PlainTerrain.step(edit self) {
+fn PlainTerrain.creep_all(edit self) {
   for cell in 0..@heights.size {
     if cell % @survey.width != 0 { @creep(cell, cell - 1) }
     if cell / @survey.width != 0 { @creep(cell, cell - @survey.width) }
   }
 
   for cell, height in @heights { @rock[cell] = min(@rock[cell], height) }
+}
 
+fn PlainTerrain.step(edit self) {
+  @creep_all()
   crept = Survey { ..@survey, heights: @heights }
   (waters, sea) = (Terrain.new(crept).waters(), sea_of(crept))
   var loads = List.filled(@heights.size, 0)
@@ -207,6 +210,24 @@ test "each step moves just the ground that the plain version does" (
     expect terrain.sediment()
       == all_cells(survey).map(cell => plain.heights[cell] - plain.rock[cell])
     expect terrain.ledger().carried_off == plain.carried_off
+  }
+}
+
+// Only the creep comes from the plain version here, so a mistake in its water can't hide one.
+test "water leaves no lake's bed more than halfway up to its surface" (
+  sketch: Sketch,
+  odd_habits: Habits,
+) {
+  survey = each(sketch.survey(), sketch.coast())
+  habits = each(Habits {}, Habits { creep: 0 }, odd_habits)
+  var plain = PlainTerrain.new(survey, habits)
+  plain.creep_all()
+
+  heights = aged(survey, 1, habits).heights()
+  for lake in Terrain.new(Survey { ..survey, heights: plain.heights }).waters().lakes() {
+    for cell in lake.cells {
+      expect 2 * heights[cell] <= plain.heights[cell] + lake.level + 1
+    }
   }
 }
 
