@@ -21,6 +21,7 @@
    and the sea level, so land never sinks and the seabed is never cut.
 8. A refused rise changes nothing, and nor does a rise of 0.
 9. No way off a flat is shorter than the one that the water takes.
+10. In a step, water leaves no lake's bed more than halfway up to its surface, rounded up.
 
 ## Other rules
 - Water leaves from land on an open edge only where it has no way down.
@@ -47,8 +48,10 @@
   the others. Any slope with rain on it or above it counts as a stream for this, even a trickle
   that brings no sediment, so a stream may build a mound above itself.
 - `sediment_hardness` only counts for water. Sediment creeps like the rock under it.
-- Water raises a lake's bed at most halfway to the surface in a step, rounded up, so a small lake
-  lets some sediment through. What creeps in from its banks is on top of that.
+- For rule 10, the bed and the surface are those after the step's creep and before the water cuts
+  anything, even if the spill point is then cut or built up. The rest of the load goes downstream.
+- Within that limit, a bed that's still under water once the spill point is cut takes up to half of
+  the depth that's left, rounded up. One that isn't takes what a stream would drop there.
 - Slopes creep only where rain falls, and between cells that share a side and differ by at least 2.
 - Ground that only creeps across a cell doesn't wear its rock.
 - A slope wears about the same whichever way it faces. A mirrored map doesn't age into an exact

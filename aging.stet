@@ -12,6 +12,12 @@ data Water {
   load: Int,  // The ground that it holds.
   surface: i32,
   ceiling: i32,  // The highest water that runs into it. Sediment can't pile up above that.
+  brim: i32,     // Nor can it above this, which only limits a lake's bed.
+}
+
+// A lake's bed may rise halfway to its surface in a step, rounded up.
+fn brim_of(bed: i32, level: i32) -> i32 {
+  if bed < level { i32(bed + (Int(level) - bed + 1) / 2) } else { i32.max_value() }
 }
 
 spec fn total_load(waters: [Water]) -> Int { waters.sum(water => water.load) }
@@ -22,11 +28,12 @@ spec fn are_within(waters: [Water], span: Span) -> Bool {
   }
 }
 
-// Each link is for a cell of the map, has a flow, and comes after the link that it drains to.
+// Each link is for its own cell of the map, has a flow, and comes after the link that it drains to.
 spec fn are_sound(links: [Link], flows: [Int], map_size: Int) -> Bool {
   map_size <= max_cells
     and links.size == map_size
     and flows.size == map_size
+    and links.all_distinct(link => link.cell)
     and every at, link in links {
       link.cell < map_size
         and 0 <= flows[at] <= max_flow
@@ -170,6 +177,10 @@ fn cut_beds(
   claim keeps_low_ground(old cells, cells, sea_level)
   claim every water in result { water.load >= 0 }
   claim every cell, was in old cells { cells[cell].height <= was.height }
+  claim every at, link in links {
+    result[at].brim == brim_of((old cells)[link.cell].height, link.level)
+  }
+
   claim every span: Span {
     if span.holds(old cells) {
       span.holds(cells) and if sea_level <= span.high { are_within(result, span) }
@@ -180,13 +191,19 @@ fn cut_beds(
   for at, link in links {
     invariant keeps_low_ground(old cells, cells, sea_level)
       and every water in waters { water.surface >= sea_level }
+    invariant every later in at..links.size {
+      cells[links[later].cell] == (old cells)[links[later].cell]
+    }
 
     if links.get(at + lookahead) is some(soon) { cells.prefetch(soon.cell) }
     edit ground = cells[link.cell]
     toward = link.next.map(next => waters[next].surface) else max(ground.rock, sea_level)
+
+    // This comes before the cut, and holds even if the cuts downstream have drained the lake.
+    brim = brim_of(ground.height, link.level)
     load = ground.cut(Current { flow: flows[at], run: link.run, toward }, habits)
     surface = max(ground.height, toward)
-    waters.push(Water { load, surface, ceiling: surface })
+    waters.push(Water { load, surface, ceiling: surface, brim })
   }
 
   waters
@@ -216,6 +233,10 @@ fn carry_loads(
         and any at in sea_size..links.size { links[at].cell == cell })
   }
 
+  claim every at, link in links {
+    cells[link.cell].height <= max((old cells)[link.cell].height, (old waters)[at].brim)
+  }
+
   claim every span: Span {
     if span.holds(old cells) and are_within(old waters, span) { span.holds(cells) }
   }
@@ -235,12 +256,12 @@ fn carry_loads(
 
     if links.get(at - lookahead) is some(soon) { cells.prefetch(soon.cell) }
     link = links[at]
-    Water { load, surface, ceiling } = waters[at]
+    Water { load, surface, ceiling, brim } = waters[at]
     if link.next is some(next) {
       edit ground = cells[link.cell]
       edit below = waters[next]
       current = Current { flow: flows[at], run: link.run, toward: below.surface }
-      below.load += load - ground.settle(load, current, ceiling, habits)
+      below.load += load - ground.settle(load, current, min(ceiling, brim), habits)
       if current.flow > 0 {
         below.ceiling = max(below.ceiling, max(surface, ground.height))
       }

@@ -13,12 +13,15 @@ data Bed {
   seaward: u32?,  // The position of a neighbor that's a step nearer. A cell on the edge has none.
 }
 
-// All that has changed is that some cells that aren't fixed have risen, at most to sea level.
-pub spec fn only_silts(before: [Ground], after: [Ground], sea_level: Int) -> Bool {
+// All that has changed is that some sea cells that aren't fixed have risen, at most to sea level.
+pub spec fn only_silts(before: [Ground], after: [Ground], drainage: Drainage) -> Bool {
   after.size == before.size and every cell, was in before {
     height = after[cell].height
     after[cell] == Ground { ..was, height }
-      and (height == was.height or (was.height < height <= sea_level and not was.is_fixed))
+      and (height == was.height
+        or (was.height < height <= drainage.grid.sea_level
+          and drainage.is_sea(cell)
+          and not was.is_fixed))
   }
 }
 
@@ -46,7 +49,7 @@ pub fn build_deltas(edit cells: [Ground], drainage: Drainage, take loads: List<I
   claim terminates
   claim never panics
   claim total_height(cells) + result == total_height(old cells) + (old loads).sum() and result >= 0
-  claim only_silts(old cells, cells, drainage.grid.sea_level)
+  claim only_silts(old cells, cells, drainage)
 
   var beds = chart_beds(cells, drainage), carried_off = 0
   for at in reverse 0..loads.size {
@@ -111,7 +114,7 @@ fn fan_out(
   claim never panics
   claim total_height(cells) + result.0 == total_height(old cells) + load and 0 <= result.0 <= load
   claim if result.1 is some(next) { next < start }
-  claim are_beds(cells, drainage, beds) and only_silts(old cells, cells, drainage.grid.sea_level)
+  claim are_beds(cells, drainage, beds) and only_silts(old cells, cells, drainage)
 
   grid = drainage.grid
   center = drainage.sea[start]
@@ -120,7 +123,7 @@ fn fan_out(
   var waiting = Heap<(Int, i32, u32)>(), cell = center, left = load
   loop {
     decreases 8 * beds.count(bed => not bed.is_passed) + waiting.items().size
-    invariant are_beds(cells, drainage, beds) and only_silts(old cells, cells, grid.sea_level)
+    invariant are_beds(cells, drainage, beds) and only_silts(old cells, cells, drainage)
     invariant total_height(cells) + left == total_height(old cells) + load and 0 <= left <= load
     invariant drainage.is_sea(cell) and every entry in waiting.items() { drainage.is_sea(entry.2) }
 

@@ -164,8 +164,8 @@ pub fn Ground.settle(edit self, load: Int, current: Current, ceiling: i32, habit
 
   if @is_fixed or load == 0 or @height >= ceiling { return 0 }
 
-  // A lake's bed rises only halfway to the surface in a step. That spreads a delta out under water,
-  // where filling each cell in turn would build a thin causeway.
+  // Ground that's still under water takes only half of its depth. That spreads a delta out, where
+  // filling each cell in turn would build a thin causeway.
   drop = Int(@height) - current.toward
   wanted = if drop < 0 {
     min(load, (1 - drop) / 2)

@@ -16,3 +16,9 @@ test "a shallow lake's bed rises at most halfway, though its spill point is buil
   expect terrain.heights() == [995, 19_812, 1201, 99_020, 0, 99_010]
   expect terrain.ledger() == Ledger { removed: 2177, deposited: 225, carried_off: 1952 }
 }
+
+// The soft rim and bed are both cut to 0, and the stream would then drop 1,350 on that bed.
+test "halfway is measured from the bed as it was before the cut" {
+  survey = Survey { ..coast([100_000, 900, 1000, 0], none), hardness: :per_cell([100, 0, 0, 100]) }
+  expect aged(survey, 1, no_creep).heights() == [99_010, 950, 950, 0]
+}

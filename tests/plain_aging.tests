@@ -81,6 +81,7 @@ fn PlainTerrain.wash(edit self, waters: Waters, cell: Int, below: Int) -> Stream
   flow = waters.flow(cell)
   run = waters.downstream(cell).map(next => distance(@survey, cell, next)) else 10
   is_fixed = @survey.fixed.has(cell)
+  (bed, depth) = (@heights[cell], waters.level(cell) - @heights[cell])
 
   var load = if is_fixed { 0 } else { @cut(cell, below, flow, run) }
   @rock[cell] = min(@rock[cell], @heights[cell])
@@ -96,6 +97,7 @@ fn PlainTerrain.wash(edit self, waters: Waters, cell: Int, below: Int) -> Stream
 
   if not is_fixed and waters.downstream(cell) is not none {
     drop = @heights[cell] - below
+    if depth > 0 { ceiling = min(ceiling, bed + depth.ceil_div(2)) }
     dropped = min(settled(load, drop, flow, run * @habits.settling), ceiling - @heights[cell])
     @heights[cell] += dropped
     load -= dropped
