@@ -74,7 +74,7 @@ type Flood {
         and is_enclosed(@grid, @spots, link.cell))
   }
 
-// The whole sea begins on the shore, since it's a way off any flat at its level.
+// The sea is a way off any flat at its level, so its cells that are beside one begin on the shore.
 fn Flood.new(grid: Grid, cells: [Ground], take sea: List<u32>) -> Flood {
   proved require cells.size == grid.size() and sea.size <= cells.size
   proved require is_all_sea(grid, cells, sea) and is_whole_sea(grid, cells, sea)
@@ -94,11 +94,15 @@ fn Flood.new(grid: Grid, cells: [Ground], take sea: List<u32>) -> Flood {
   var spots = cells.map(cell => Spot { level: cell.height, position: unlinked })
   var shore = Deque<u32>()
   for at, cell in sea {
-    invariant shore.items().size == at
+    invariant every done in shore.items() { done < at }
     invariant every done in 0..at {
-      spots[sea[done]].position == done
-        and spots[sea[done]].level == tide
-        and shore.items()[done] == done
+      spots[sea[done]].position == done and spots[sea[done]].level == tide
+    }
+
+    invariant every done in 0..at {
+      every other, ground in cells {
+        if ground.height == tide and grid.touches(sea[done], other) { shore.items().has(u32(done)) }
+      }
     }
 
     invariant every other, spot in spots {
@@ -110,7 +114,9 @@ fn Flood.new(grid: Grid, cells: [Ground], take sea: List<u32>) -> Flood {
     }
 
     spots[cell] = Spot { level: tide, position: u32(at) }
-    shore.push_back(u32(at))
+    if grid.around(cell).any(neighbor => cells[neighbor.cell].height == tide) {
+      shore.push_back(u32(at))
+    }
   }
 
   var links = sea.map(cell => Link { cell, level: tide, next: none, run: 10 })
