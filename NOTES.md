@@ -2,9 +2,10 @@
 
 ## Open questions about the spec
 1. Should the sea win a tie on a flat that's above sea level too? The ticket says that a way that
-   "leads to the sea" beats one that leads to an outlet, but its case is at sea level. For now the sea
-   wins at any height, by where the whole route ends. So in one row of -5, 7, 7, 7, with sea level 0
-   and both ends open, cell 2 drains west. If only flats at sea level count, it should drain east.
+   "leads to the sea" beats one that leads to an outlet, but its case is at sea level. For now the
+   sea wins at any height, by where the whole route ends. So in one row of -5, 7, 7, 7, with sea
+   level 0 and both ends open, cell 2 drains west. If only flats at sea level count, it should drain
+   east.
 
 ## Rules that must always hold
 1. No ground appears or vanishes: what's removed equals what's deposited plus what's carried off the
@@ -54,8 +55,9 @@
   the depth that's left, rounded up. One that isn't takes what a stream would drop there.
 - Slopes creep only where rain falls, and between cells that share a side and differ by at least 2.
 - Ground that only creeps across a cell doesn't wear its rock.
-- A slope wears about the same whichever way it faces. A mirrored map doesn't age into an exact
-  mirror image, because of ties, rounding, and cells creeping in turn from the north-west.
+- In fine units, a slope wears about the same whichever way it faces. A mirrored map doesn't age
+  into an exact mirror image, because of ties, rounding, and cells creeping in turn from the north-
+  west.
 - A river carries on across a lake, but never rises in one.
 - Ties in the lists go to the lowest cell number: a lake's first cell, a basin's outlet, or a
   stretch's first cell.

@@ -59,11 +59,25 @@ hills, and draws them in before.bmp and after.bmp. It takes `--size`, `--steps`,
 | `sea_level` | The height of the sea, which fits in 32 bits. The sea is the ground below it that's on an open edge, or is joined to one through such ground. A hollow that's cut off is a lake. | None |
 
 Ground moves in whole units, so fine units give the smoothest result. If your heights run from 0 to
-255, multiply them by 256 first. Where less than a unit moves in a step, rounding can double the
-wear.
+255, multiply them by 256 first. In coarse units, rounding can multiply the wear many times over,
+and make it depend on which way a slope faces. Take 40 by 40 cells that fall by 2 a row to an open
+south edge, with a `settling` of 65,535. They lose 1,400 in 10 steps, or 1,120 if they face north.
+In units 256 times finer, they lose the equivalent of about 165 either way.
+
+Water leaves a flat by the shortest way, where a diagonal counts as 1.4 cells and moving within a
+lake adds nothing. A perfectly level map may still wear into straight valleys along the grid's eight
+directions.
 
 Nothing is worn below sea level. What a river brings to the sea fans out over the seabed from its
 mouth, and a cell that's built up to sea level becomes land. [NOTES.md](NOTES.md) has the rules.
+
+Three things may surprise you:
+- **A fixed dam is left behind by a rise.** Fixed cells never go up, so the land around one can rise
+  past it and leave it under water.
+- **A thin diagonal dam leaks.** Water slips between cells that are joined only at their corners, so
+  draw a dam with cells that share their sides.
+- **A narrow strait may close.** Its banks can creep into it, and the sea behind it is then a lake,
+  which may stand above sea level and drown its coasts.
 
 ## What you can ask
 | Call | What it does |
@@ -98,6 +112,8 @@ About the ground, however it's aged and raised:
   cell ever ends up below the survey's lowest ground.
 - No step wears a cell down past sea level, or lowers one that's already below it. So land never
   sinks into the sea, and the seabed is never cut.
+- In a step, water leaves no lake's bed more than halfway up to its surface, rounded up. The bed and
+  the surface are those after that step's creep, before the water cuts anything.
 
 About a rise:
 - Each cell that isn't fixed goes up by exactly its rise, with its sediment as thick as before.
@@ -116,6 +132,8 @@ About the water:
   surface never rises.
 - Water takes the steepest way down, measured to the surface of a lake or the sea. It leaves land on
   an open edge exactly where it has no way down.
+- No way off a flat is shorter than the one that the water takes. A way is measured as far as the
+  sea, an open edge or a cell that has a way down.
 - Each hollow is filled exactly to its spill point, and no other land is flooded.
 - A cell's flow is the rain on all the cells whose routes pass through it.
 - Each flooded land cell is in one lake, and no dry cell is in any. A lake's cells are at its
@@ -151,8 +169,8 @@ The proofs assume that memory doesn't run out, and that Stet's own library works
 - That a sea level at or below the lowest ground gives the same answers as none.
 - That raised rock wears like any other, which is compared with the plain version too.
 - Which `Problem` a refused survey or rise gives, and which cell it names.
-- That a straight slope wears about the same whichever way it faces.
-- Which way water goes across a flat or a lake, or where two ways are equally steep.
+- That a straight slope wears about the same whichever way it faces, in fine units.
+- Which way water goes within a lake, or where two ways are equally steep or equally short.
 - That flooded cells that touch are in the same lake, and that separate pools are separate lakes.
 - That no cell is in two stretches, and the order of stretches that tie.
 - A stretch's Strahler `order`.

@@ -289,3 +289,17 @@ test "a slope wears alike whichever way it faces" (drop: Drop, hardness: Hardnes
     expect removed.all(other => F64(one - other) <= F64(one) * share + 20 * 100)
   }
 }
+
+// These are README.md's numbers.
+test "coarse units multiply the wear, and make it depend on which way a slope faces" {
+  (edge, scale, removed) = each(
+    (Edge.south, 1, 1400),
+    (Edge.north, 1, 1120),
+    (Edge.south, 256, 165),
+    (Edge.north, 256, 166),
+  )
+  rising = List.filled_by(40 * 40, cell => cell / 40 * 2 * scale)
+  heights = if edge is :north { rising } else { rising.reversed() }
+  terrain = aged(Survey { width: 40, heights, open_edges: [edge] }, 10, Habits { settling: 65_535 })
+  expect terrain.ledger().removed / scale == removed
+}
