@@ -66,6 +66,9 @@ fn run(shape: Shape, sea_level: Int?) {
   rain = basins.sum(basin => waters.flow(basin.outlet))
   check(basins.sum(basin => basin.cells.size) == land_size, "all land is in a basin")
   check(rain == 65_535 * land_size, "all the rain leaves")
+  if shape is :flat {
+    check(basins.all(basin => basin.cells.size == side), "it drains due south")
+  }
 
   rivers = waters.rivers(1)
   streams = rivers.sum(stretch => if stretch.joins is none { stretch.sources } else { 0 })
