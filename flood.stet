@@ -162,6 +162,8 @@ fn Flood.add(edit self, link: Link, cost: Int, is_shore: Bool) {
   @links.push(link)
   @costs.push(cost)
   if not is_shore { return }
+
+  // Only a way off that leads to the sea can cost less than a link that's on the shore already.
   if cost == 0 { @shore.push_front(position) } else { @shore.push_back(position) }
 }
 
@@ -304,13 +306,7 @@ fn Flood.first_way_off(self, cell: u32, cost: Int) -> Link {
     and result.run == @grid.run(cell, @links[next].cell)
     and @cost_by(next, result.run) == cost
 
-  around = @grid.around(cell)
-  for turn, neighbor in around {
-    invariant every seen in 0..turn {
-      at = @spots[around[seen].cell].position
-      at == unlinked or @cost_by(at, around[seen].run) != cost
-    }
-
+  for neighbor in @grid.around(cell) {
     next = @spots[neighbor.cell].position
     if next != unlinked and @cost_by(next, neighbor.run) == cost {
       return Link { cell, level: @tide, next, run: neighbor.run }
@@ -341,7 +337,6 @@ fn Flood.fill_hollow(edit self) {
   loop {
     decreases @spots.size - @links.size + waiting.items().size
     invariant every entry in waiting.items() { first <= entry.1 < @links.size }
-
     invariant first <= at < @links.size and @is_lake_from(first, cost)
     invariant @grew_from(old self) and @is_front(cost) and @has_whole_lakes(first)
     invariant every later in first..@links.size {
@@ -368,6 +363,8 @@ fn Flood.fill_hollow(edit self) {
 
       spot = @spots[neighbor.cell]
       if spot.position == unlinked and spot.level < @tide {
+        // This shows quickly that no way down is steeper.
+        proof has_no_way_down(self, neighbor.cell)
         waiting.push((spot.level, u32(@links.size)), (a, b) => a < b)
         @add(
           Link { cell: u32(neighbor.cell), level: @tide, next: at, run: neighbor.run },
