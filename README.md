@@ -113,7 +113,8 @@ About the ground, however it's aged and raised:
 - No step wears a cell down past sea level, or lowers one that's already below it. So land never
   sinks into the sea, and the seabed is never cut.
 - In a step, water leaves no lake's bed more than halfway up to its surface, rounded up. The bed and
-  the surface are those after that step's creep, before the water cuts anything.
+  the surface are those before the water cuts anything. That the step's creep comes before that is
+  only tested.
 
 About a rise:
 - Each cell that isn't fixed goes up by exactly its rise, with its sediment as thick as before.

@@ -60,6 +60,7 @@ pub fn wear(edit cells: [Ground], grid: Grid, habits: Habits) -> Int {
 // The water's part of a step, over ground that has crept already.
 fn run_water(edit cells: [Ground], drainage: Drainage, habits: Habits) -> Int {
   proved require is_under_water(cells, drainage)
+  proved require every cell, ground in cells { drainage.is_filled_right(cell, ground.height) }
   claim terminates
   claim never panics
   claim total_height(cells) + result == total_height(old cells) and result >= 0
