@@ -56,8 +56,8 @@
 - Slopes creep only where rain falls, and between cells that share a side and differ by at least 2.
 - Ground that only creeps across a cell doesn't wear its rock.
 - In fine units, a slope wears about the same whichever way it faces. A mirrored map doesn't age
-  into an exact mirror image, because of ties, rounding, and cells creeping in turn from the north-
-  west.
+  into an exact mirror image, because of ties, rounding, and cells creeping in turn from the
+  north-west.
 - A river carries on across a lake, but never rises in one.
 - Ties in the lists go to the lowest cell number: a lake's first cell, a basin's outlet, or a
   stretch's first cell.
