@@ -1,12 +1,5 @@
 # Notes
 
-## Open questions about the spec
-1. Should the sea win a tie on a flat that's above sea level too? The ticket says that a way that
-   "leads to the sea" beats one that leads to an outlet, but its case is at sea level. For now the
-   sea wins at any height, by where the whole route ends. So in one row of -5, 7, 7, 7, with sea
-   level 0 and both ends open, cell 2 drains west. If only flats at sea level count, it should drain
-   east.
-
 ## Rules that must always hold
 1. No ground appears or vanishes: what's removed equals what's deposited plus what's carried off the
    map, exactly, with or without a sea. The heights always add up to the survey's, plus what's been
@@ -37,7 +30,8 @@
 - A way off a flat ends at a cell that has a way down, at an outlet or in the sea. The step down
   isn't part of its length. Nor is moving within a lake, but the steps into and out of one are.
 - Of equally short ways from a dry cell, one whose route ends in the sea beats one that ends at an
-  outlet. Then a straight first step beats a diagonal, and then the first clockwise from the north.
+  outlet, on a flat at any height. Then a straight first step beats a diagonal, and then the first
+  clockwise from the north.
 - A lake has one spill point, which is on its shortest way off, even if its rim is equally low in
   several places. The sea wins a tie there too, and any other goes the same way each time.
 - In a lake, currents follow the deepest part of the bed.
