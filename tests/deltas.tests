@@ -49,6 +49,23 @@ test "loads that meet share the room that a sea cell has in one step" {
   expect terrain.ledger() == Ledger { removed: 198, deposited: 60, carried_off: 138 }
 }
 
+// A load of 99 enters at cell 4, which takes 50. Cells 3, 5 and 7 are equally near to that.
+test "a fan's tie goes to the deeper cell, and then to the lower number" {
+  (east, west_after, east_after) = each((-120, -100, -71), (-100, -51, -100))
+  survey = Survey {
+    width: 3,
+    heights: [20_000, 10_000, 20_000, -100, -100, east, -10, -10, -10, -500, -500, -500],
+    open_edges: [:south],
+    fixed: [0, 2],
+    sea_level: 0,
+  }
+
+  terrain = aged(survey, 1, no_creep)
+  expect terrain.heights()[..6] == [20_000, 9901, 20_000, west_after, -50, east_after]
+  expect terrain.heights()[6..] == survey.heights[6..]
+  expect terrain.ledger() == Ledger { removed: 99, deposited: 99, carried_off: 0 }
+}
+
 test "water raises the seabed at most halfway, and not at all on an open edge" (sketch: Sketch) {
   survey = sketch.coast()
   level = survey.sea_level else panic("a coast has a sea level")

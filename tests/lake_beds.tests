@@ -22,3 +22,10 @@ test "halfway is measured from the bed as it was before the cut" {
   survey = Survey { ..coast([100_000, 900, 1000, 0], none), hardness: :per_cell([100, 0, 0, 100]) }
   expect aged(survey, 1, no_creep).heights() == [99_010, 950, 950, 0]
 }
+
+// Halfway from the bed as it was surveyed would be 500.
+test "halfway is measured from the bed as it is after the creep" {
+  terrain = aged(coast([100_000, 0, 1000, 0], none), 1, Habits { creep: 1 })
+  expect terrain.heights() == [98_922, 541, 982, 1]
+  expect terrain.ledger() == Ledger { removed: 1096, deposited: 542, carried_off: 554 }
+}

@@ -62,6 +62,17 @@ test "a range grows as it wears" {
     == Ledger { removed: 7459, deposited: 1526, carried_off: 5933, raised: 30_000 }
 }
 
+test "an even rise with no sea grows no mountains" {
+  var terrain = row([0, 0, 0, 0])
+  for _ in 0..5 {
+    terrain.raise(:everywhere(1000))
+    terrain.age(10)
+  }
+
+  expect terrain.heights() == [5000, 5000, 5000, 5000]
+  expect terrain.ledger() == Ledger { removed: 0, deposited: 0, carried_off: 0, raised: 20_000 }
+}
+
 test "a rise of 0 changes nothing, not even wear of less than a unit" {
   var terrain = row([1000, 500, 0]), never_raised = row([1000, 500, 0])
   for _ in 0..100 {
@@ -73,6 +84,18 @@ test "a rise of 0 changes nothing, not even wear of less than a unit" {
   expect terrain.heights() == [268, 201, 110] and never_raised.heights() == terrain.heights()
   expect terrain.ledger() == Ledger { removed: 1031, deposited: 110, carried_off: 921, raised: 0 }
   expect never_raised.ledger() == terrain.ledger()
+}
+
+test "a rise keeps wear of less than a unit" {
+  var terrain = row([1, 0])
+  terrain.age(100, Habits { creep: 0 })
+  terrain.raise(:everywhere(5))
+  expect terrain.heights() == [6, 5]
+
+  terrain.age(1, Habits { creep: 0 })
+  expect terrain.heights() == [6, 5]
+  terrain.age(1, Habits { creep: 0 })
+  expect terrain.heights() == [5, 5]
 }
 
 test "a refused rise changes nothing" {
@@ -107,6 +130,15 @@ test "a fixed cell stays behind, and its rise isn't counted" {
   terrain.raise(:everywhere(100))
   expect terrain.heights() == [130, 20, 110] and terrain.sediment() == [0, 0, 0]
   expect terrain.ledger() == Ledger { removed: 0, deposited: 0, carried_off: 0, raised: 200 }
+}
+
+test "a rise leaves a fixed dam behind, under water" {
+  var terrain = row([400, 300, 450, 100], fixed: [2])
+  expect terrain.waters().lakes() == [Lake { level: 450, spill: 2, volume: 200, cells: [0, 1] }]
+
+  terrain.raise(:everywhere(500))
+  expect terrain.heights() == [900, 800, 450, 600]
+  expect terrain.waters().lakes() == [Lake { level: 600, spill: 3, volume: 150, cells: [2] }]
 }
 
 test "a fixed cell is never too high for a rise, but its number has to be in range" {

@@ -8,6 +8,21 @@ test "a crater fills to the notch in its rim" {
   expect waters.lakes() == [Lake { level: 6, spill: 10, volume: 8, cells: [5, 6] }]
 }
 
+test "a diagonal dam leaks between its corners" {
+  var survey = Survey {
+    width: 3,
+    heights: [50, 900, 0, 900, 10, 900, 900, 900, 900],
+    open_edges: [:north],
+  }
+
+  leaking = Terrain.new(survey).waters()
+  expect leaking.lakes().is_empty() and leaking.downstream(4) == 2
+
+  survey.heights[2] = 900
+  expect Terrain.new(survey).waters().lakes()
+    == [Lake { level: 50, spill: 0, volume: 40, cells: [4] }]
+}
+
 test "one lake spills into the next" {
   survey = Survey { width: 6, heights: [9, 1, 8, 3, 5, 0], open_edges: [:east] }
   expect Terrain.new(survey).waters().lakes() == [

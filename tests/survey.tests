@@ -1,4 +1,4 @@
-import erosion { Edge, Habits, Problem, Survey, Terrain }
+import erosion { Basin, Edge, Habits, Ledger, Problem, Stretch, Survey, Terrain }
 
 fn square() -> Survey { Survey { width: 2, heights: [1, 2, 3, 4] } }
 
@@ -24,6 +24,18 @@ test "a map has to be a rectangle with a way out" {
   expect Terrain.new(Survey { ..square(), width: each(0, -2) }) fails :no_cells
   expect Terrain.new(Survey { ..square(), width: each(3, 5, Int.max_value()) }) fails :uneven_rows
   expect Terrain.new(Survey { ..square(), open_edges: [] }) fails :no_open_edge
+}
+
+test "a map of one cell doesn't age, and is its own basin and river" {
+  var terrain = Terrain.new(Survey { width: 1, heights: [42] })
+  terrain.age(10)
+  expect terrain.heights() == [42]
+  expect terrain.ledger() == Ledger { removed: 0, deposited: 0, carried_off: 0 }
+
+  waters = terrain.waters()
+  expect waters.lakes().is_empty() and waters.basins() == [Basin { outlet: 0, cells: [0] }]
+  expect waters.rivers(min_flow: 100)
+    == [Stretch { cells: [0], joins: none, sources: 1, order: 1, flow: 100 }]
 }
 
 test "a height has to fit in 32 bits" {
