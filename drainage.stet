@@ -1,5 +1,5 @@
 // The way that water takes from every cell to the sea or an open edge.
-part catchment, flats, flood
+part catchment, flats, flood, flood_invariants
 
 import ./grid as grids { Grid, Run, max_cells }
 import ./ground { Ground, max_flow }

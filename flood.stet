@@ -4,6 +4,8 @@
 // neighbor that the tide has reached already, so the links can't form a loop. A hollow stays dry
 // until the tide comes over the lowest point of its rim, and that's the level of its lake. The
 // tide starts at sea level, with the sea's cells linked already.
+//
+// The terms that the claims use are defined in flood_invariants.stet.
 part of drainage
 
 type Position = u32 where it < max_cells
@@ -376,108 +378,5 @@ fn Flood.fill_hollow(edit self) {
 
     (_, deepest) = waiting.pop((a, b) => a < b) else return
     at = deepest
-  }
-}
-
-// All that has changed is that some cells no higher than the tide have been linked, at its level.
-spec fn Flood.spread_from(self, before: Flood) -> Bool {
-  identical(@grid, before.grid)
-    and identical(@cells, before.cells)
-    and identical(@sea, before.sea)
-    and @tide == before.tide
-    and @spots.size == before.spots.size
-    and every cell, was in before.spots {
-      @spots[cell] == was
-        or (was.position == unlinked
-          and was.level <= @tide
-          and @spots[cell].position != unlinked
-          and @spots[cell].level == @tide)
-    }
-}
-
-// The same, and those cells have joined the back of the shore.
-spec fn Flood.grew_from(self, before: Flood) -> Bool {
-  @spread_from(before)
-    and @work_left() == before.work_left()
-    and before.links.is_prefix_of(@links)
-    and before.costs.is_prefix_of(@costs)
-    and before.shore.items().is_prefix_of(@shore.items())
-    and every turn in before.shore.items().size..@shore.items().size {
-      @shore.items()[turn] == before.links.size + turn - before.shore.items().size
-    }
-}
-
-// Each cell that isn't linked yet comes to the shore at most once.
-spec fn Flood.work_left(self) -> Int { @spots.size - @links.size + @shore.items().size }
-
-// A cell is not on an open edge, and no linked neighbor is below its level.
-spec fn is_enclosed(grid: Grid, spots: [Spot], cell: Int) -> Bool {
-  0 <= cell < spots.size and not grid.is_open(cell) and every other, beside in spots {
-    if beside.position != unlinked and grid.touches(cell, other) {
-      beside.level >= spots[cell].level
-    }
-  }
-}
-
-// A cell is linked, or else it will be as soon as a neighbor is.
-spec fn Flood.is_accounted_for(self, cell: Int) -> Bool {
-  spot = @spots.get(cell) else return false
-  spot.position != unlinked or (spot.level <= @tide and is_enclosed(@grid, @spots, cell))
-}
-
-spec fn Flood.accounts_for_all_of(self, before: Flood) -> Bool {
-  every cell in 0..before.spots.size {
-    if before.is_accounted_for(cell) { @is_accounted_for(cell) }
-  }
-}
-
-// Each cell that the tide has risen to is accounted for, so any that isn't linked has no way down.
-spec fn Flood.has_no_slope_left(self) -> Bool {
-  every cell, spot in @spots { spot.level > @tide or @is_accounted_for(cell) }
-}
-
-// No linked neighbor offers a steeper way down than the one that this link takes.
-spec fn is_steepest(grid: Grid, links: [Link], spots: [Spot], link: Link) -> Bool {
-  every other, beside in spots {
-    beside.position == unlinked or is_no_steeper(grid, links, link, other, beside.level)
-  }
-}
-
-// A linked cell beside a flat or a hollow is on the shore, so it's level with the tide.
-proof fn has_no_way_down(flood: Flood, cell: Int) {
-  require flood.is_accounted_for(cell) and flood.spots[cell].position == unlinked
-  claim every other, beside in flood.spots {
-    if beside.position != unlinked and flood.grid.touches(cell, other) {
-      beside.level == flood.tide
-    }
-  }
-}
-
-// With every cell accounted for and no shore left, the tide covers the whole map, since it covers
-// the open edges and the neighbors of any cell that it covers.
-proof fn covers_the_map(flood: Flood) {
-  require flood.shore.items().size == 0
-  require every cell in 0..flood.spots.size { flood.is_accounted_for(cell) }
-  claim every spot in flood.spots { spot.position != unlinked }
-
-  prove every cell in 0..flood.spots.size {
-    (flood.spots[cell].position == unlinked) == (flood.spots[0].position == unlinked)
-  } by {
-    is_like_the_first(flood, cell)
-  }
-
-  // So either every cell is linked or none is, and a corner on an open edge is.
-  grids.has_an_open_corner(flood.grid)
-}
-
-proof fn is_like_the_first(flood: Flood, cell: Int) {
-  require flood.shore.items().size == 0 and 0 <= cell < flood.spots.size
-  require every other in 0..flood.spots.size { flood.is_accounted_for(other) }
-  decreases cell
-  claim (flood.spots[cell].position == unlinked) == (flood.spots[0].position == unlinked)
-
-  if cell > 0 {
-    earlier = if cell % flood.grid.width > 0 { cell - 1 } else { cell - flood.grid.width }
-    is_like_the_first(flood, earlier)
   }
 }
