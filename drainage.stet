@@ -1,7 +1,7 @@
 // The way that water takes from every cell to the sea or an open edge.
 part catchment, flats, flood, flood_invariants
 
-import ./grid as grids { Grid, Run, max_cells }
+import ./grid as grids { Grid, Run, diagonal, max_cells, straight }
 import ./ground { Ground, max_flow }
 import ./sea as seas { find_sea, is_all_sea, is_whole_sea }
 

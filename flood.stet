@@ -121,7 +121,7 @@ fn Flood.new(grid: Grid, cells: [Ground], take sea: List<u32>) -> Flood {
     }
   }
 
-  var links = sea.map(cell => Link { cell, level: tide, next: none, run: 10 })
+  var links = sea.map(cell => Link { cell, level: tide, next: none, run: straight })
   var costs = List.filled(sea.size, 0)
   links.reserve(cells.size - sea.size)
   costs.reserve(cells.size - sea.size)
@@ -179,7 +179,8 @@ fn Flood.link_downhill(edit self, cell: u32) {
   claim @costs_at_most(1) and @has_whole_lakes(@links.size)
   claim every other in 0..@spots.size { other == cell or @spots[other] == (old @spots)[other] }
 
-  var link = Link { cell, level: @tide, next: none, run: 10 }, steepest_drop = 0, is_shore = false
+  var link = Link { cell, level: @tide, next: none, run: straight }
+  var steepest_drop = 0, is_shore = false
   around = @grid.around(cell)
   for turn, neighbor in around {
     invariant link.cell == cell
@@ -237,17 +238,17 @@ fn Flood.spread(edit self) {
     invariant 0 <= sides_done <= @shore.items().size
     invariant every turn, at in @shore.items() {
       if turn < sides_done {
-        @has_spread_by(at, 10) and @costs_at_most(@costs[at] + 28)
+        @has_spread_by(at, straight) and @costs_at_most(@costs[at] + 28)
       } else {
         @costs_at_most(@costs[at] + 20)
       }
     }
 
-    if @shore.get(sides_done) is some(at) and @cost_by(at, 10) <= @cost_by(first, 14) {
-      @spread_by(at, 10)
+    if @shore.get(sides_done) is some(at) and @cost_by(at, straight) <= @cost_by(first, diagonal) {
+      @spread_by(at, straight)
       sides_done += 1
     } else {
-      @spread_by(first, 14)
+      @spread_by(first, diagonal)
       @shore.pop_front()
       sides_done -= 1
     }

@@ -36,7 +36,12 @@ pub fn Grid.is_open(self, cell: Int) -> Bool {
 }
 
 // The distance between two cells' centers, in tenths of a cell.
-pub type Run = u8 where 10 <= it <= 14
+pub type Run = u8 where straight <= it <= diagonal
+
+// The runs to a neighbor that shares a side, and to one that shares only a corner. Spec functions
+// spell these numbers out, so that the proofs would catch a slip here.
+pub const straight: u8 = 10
+pub const diagonal: u8 = 14
 
 // Whether two different cells of the map share a side or a corner.
 pub spec fn Grid.touches(self, a: Int, b: Int) -> Bool {
@@ -96,14 +101,14 @@ pub inline fn Grid.around(self, cell: Int) -> [Neighbor; 8] {
   (x, y) = (cell % @width, cell / @width)
   (north, east, south, west) = (y > 0, x < @width - 1, y < @rows - 1, x > 0)
   [
-    Neighbor { cell: if north { cell - @width } else { cell }, run: 10 },
-    Neighbor { cell: if east { cell + 1 } else { cell }, run: 10 },
-    Neighbor { cell: if south { cell + @width } else { cell }, run: 10 },
-    Neighbor { cell: if west { cell - 1 } else { cell }, run: 10 },
-    Neighbor { cell: if north and east { cell - @width + 1 } else { cell }, run: 14 },
-    Neighbor { cell: if south and east { cell + @width + 1 } else { cell }, run: 14 },
-    Neighbor { cell: if south and west { cell + @width - 1 } else { cell }, run: 14 },
-    Neighbor { cell: if north and west { cell - @width - 1 } else { cell }, run: 14 },
+    Neighbor { cell: if north { cell - @width } else { cell }, run: straight },
+    Neighbor { cell: if east { cell + 1 } else { cell }, run: straight },
+    Neighbor { cell: if south { cell + @width } else { cell }, run: straight },
+    Neighbor { cell: if west { cell - 1 } else { cell }, run: straight },
+    Neighbor { cell: if north and east { cell - @width + 1 } else { cell }, run: diagonal },
+    Neighbor { cell: if south and east { cell + @width + 1 } else { cell }, run: diagonal },
+    Neighbor { cell: if south and west { cell + @width - 1 } else { cell }, run: diagonal },
+    Neighbor { cell: if north and west { cell - @width - 1 } else { cell }, run: diagonal },
   ]
 }
 

@@ -1,5 +1,5 @@
 // The ground in one cell of the map, and how running water and a rise change it.
-import ./grid { Run, max_cells }
+import ./grid { Run, max_cells, straight }
 
 // Wear is counted in small parts of a unit, so that slow wear isn't rounded away.
 const parts_per_unit = 1 << 24
@@ -132,7 +132,8 @@ pub fn Ground.cut(edit self, current: Current, habits: Habits) -> Int {
 // with the rain and the hardness, but only the cell's own rain counts.
 pub fn Ground.creeping_share(self, habits: Habits) -> Share {
   if @rain == 0 { return 0 }
-  share = cutting_share(Current { flow: @rain, run: 10, toward: 0 }, @hardness) * habits.creep / 10
+  own_rain = Current { flow: @rain, run: straight, toward: 0 }
+  share = cutting_share(own_rain, @hardness) * habits.creep / 10
   Share(min(share, parts_per_unit / 4))
 }
 
