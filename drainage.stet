@@ -1,6 +1,7 @@
 // The way that water takes from every cell to the sea or an open edge.
 part catchment, flats, flood, flood_invariants
 
+import ./cost { Cost, off_to_outlet, off_to_sea }
 import ./grid as grids { Grid, Run, diagonal, max_cells, straight }
 import ./ground { Ground, max_flow }
 import ./sea as seas { find_sea, is_all_sea, is_whole_sea }
@@ -119,7 +120,7 @@ pub fn Drainage.of(grid: Grid, cells: [Ground]) -> Drainage {
     invariant identical(flood.grid, grid)
       and identical(flood.cells, cells)
       and identical(flood.sea, sea)
-    invariant flood.costs_at_most(1) and flood.has_whole_lakes(flood.links.size)
+    invariant flood.has_only_ways_off() and flood.has_whole_lakes(flood.links.size)
     invariant every done in 0..at { flood.is_accounted_for(rising[done].1) }
     invariant every later in at..rising.size {
       if rising[later].0 >= grid.sea_level {
@@ -128,7 +129,8 @@ pub fn Drainage.of(grid: Grid, cells: [Ground]) -> Drainage {
       }
     }
 
-    // Such a cell is in the sea already, or else in a hollow.
+    // A cell below sea level is in the sea already, or else in a hollow.
+    prove if height < grid.sea_level { flood.is_accounted_for(cell) }
     if height < grid.sea_level { continue }
     if rising.get(at + lookahead) is some((_, soon)) { flood.prefetch_around(soon) }
 
@@ -140,6 +142,7 @@ pub fn Drainage.of(grid: Grid, cells: [Ground]) -> Drainage {
 
     prove every done in 0..at { flood.is_accounted_for(rising[done].1) }
     flood.link_downhill(cell)
+    prove every done in 0..=at { flood.is_accounted_for(rising[done].1) }
   }
 
   flood.spread()

@@ -22,9 +22,7 @@ type Flood {
   sea: List<u32>,
   tide: i32,
   links: List<Link>,
-  // Each link's cost is twice the length of its way off its flat, plus 1 if its route misses the
-  // sea. So the shorter of two ways is the cheaper, and the sea wins a tie.
-  costs: List<Int>,
+  costs: List<Cost>,  // The cost of each link's way off its flat.
   // The positions of links that may have a flat or a hollow beside them, from the cheapest.
   shore: Deque<u32>,
 }
@@ -83,7 +81,7 @@ fn Flood.new(grid: Grid, cells: [Ground], take sea: List<u32>) -> Flood {
   claim never panics
   claim identical(result.grid, grid) and identical(result.cells, cells)
   claim identical(result.sea, old sea) and result.tide == grid.sea_level
-  claim result.costs_at_most(1) and result.has_whole_lakes(result.links.size)
+  claim result.has_only_ways_off() and result.has_whole_lakes(result.links.size)
   claim every cell, ground in cells {
     if ground.height < grid.sea_level {
       result.is_accounted_for(cell)
@@ -122,7 +120,7 @@ fn Flood.new(grid: Grid, cells: [Ground], take sea: List<u32>) -> Flood {
   }
 
   var links = sea.map(cell => Link { cell, level: tide, next: none, run: straight })
-  var costs = List.filled(sea.size, 0)
+  var costs = List.filled(sea.size, off_to_sea)
   links.reserve(cells.size - sea.size)
   costs.reserve(cells.size - sea.size)
   Flood { grid, cells: proof_only(copy cells), spots, sea, tide, links, costs, shore }
@@ -132,7 +130,7 @@ fn Flood.prefetch_around(self, cell: Int) {
   for row in -1..=1 { @spots.prefetch(cell + row * @grid.width) }
 }
 
-fn Flood.add(edit self, link: Link, cost: Int, is_shore: Bool) {
+fn Flood.add(edit self, link: Link, cost: Cost, is_shore: Bool) {
   proved require link.cell < @spots.size and @spots[link.cell].position == unlinked
   proved require link.level == @tide and drains(@grid, @links, @links.size, link)
   proved require is_steepest(@grid, @links, @spots, link)
@@ -140,7 +138,7 @@ fn Flood.add(edit self, link: Link, cost: Int, is_shore: Bool) {
     or (@spots[link.cell].level < @tide and link.next is some(next) and @links[next].level == @tide)
   proved require is_cost_of(@grid, @cells, @links, @costs, @links.size, link, cost)
   proved require is_cheapest(@grid, @cells, @links, @costs, link, cost)
-  proved require @costs_at_most(max(cost, 1))
+  proved require cost == off_to_sea or @costs_at_most(cost, extra: 0)
   proved require is_shore or every other, beside in @spots {
     if beside.position == unlinked and @grid.touches(link.cell, other) { beside.level > @tide }
   }
@@ -157,7 +155,7 @@ fn Flood.add(edit self, link: Link, cost: Int, is_shore: Bool) {
     position: u32(old @links.size),
   })
 
-  claim if is_shore and cost > 0 { @grew_from(old self) }
+  claim if is_shore and cost != off_to_sea { @grew_from(old self) }
 
   position = Position(@links.size)
   @spots[link.cell] = Spot { level: link.level, position }
@@ -166,17 +164,17 @@ fn Flood.add(edit self, link: Link, cost: Int, is_shore: Bool) {
   if not is_shore { return }
 
   // Only a way off that leads to the sea can cost less than a link that's on the shore already.
-  if cost == 0 { @shore.push_front(position) } else { @shore.push_back(position) }
+  if cost == off_to_sea { @shore.push_front(position) } else { @shore.push_back(position) }
 }
 
 // Links a cell that's level with the tide down its steepest slope, or makes it an outlet. If it can
 // be neither, it's on a flat or in a hollow, and is left for `spread` to reach.
 fn Flood.link_downhill(edit self, cell: u32) {
   proved require cell < @spots.size and @spots[cell] == Spot { level: @tide, position: unlinked }
-  proved require @costs_at_most(1) and @has_whole_lakes(@links.size)
+  proved require @has_only_ways_off() and @has_whole_lakes(@links.size)
   claim never panics
   claim @spread_from(old self) and @is_accounted_for(cell) and @accounts_for_all_of(old self)
-  claim @costs_at_most(1) and @has_whole_lakes(@links.size)
+  claim @has_only_ways_off() and @has_whole_lakes(@links.size)
   claim every other in 0..@spots.size { other == cell or @spots[other] == (old @spots)[other] }
 
   var link = Link { cell, level: @tide, next: none, run: straight }
@@ -215,15 +213,15 @@ fn Flood.link_downhill(edit self, cell: u32) {
   }
 
   if link.next is some(next) {
-    @add(link, @costs[next] % 2, is_shore)
+    @add(link, if @costs[next].misses_sea() { off_to_outlet } else { off_to_sea }, is_shore)
   } else if @grid.is_open(cell) {
-    @add(link, 1, is_shore)
+    @add(link, off_to_outlet, is_shore)
   }
 }
 
 // Links the flats and hollows that can be reached from the shore, cheapest first.
 fn Flood.spread(edit self) {
-  proved require @has_no_slope_left() and @costs_at_most(1) and @has_whole_lakes(@links.size)
+  proved require @has_no_slope_left() and @has_only_ways_off() and @has_whole_lakes(@links.size)
   claim terminates
   claim never panics
   claim @spread_from(old self) and @shore.items().size == 0 and @has_whole_lakes(@links.size)
@@ -238,9 +236,9 @@ fn Flood.spread(edit self) {
     invariant 0 <= sides_done <= @shore.items().size
     invariant every turn, at in @shore.items() {
       if turn < sides_done {
-        @has_spread_by(at, straight) and @costs_at_most(@costs[at] + 28)
+        @has_spread_by(at, straight) and @costs_at_most(@costs[at], extra: diagonal)
       } else {
-        @costs_at_most(@costs[at] + 20)
+        @costs_at_most(@costs[at], extra: straight)
       }
     }
 
@@ -256,10 +254,10 @@ fn Flood.spread(edit self) {
 }
 
 // The cost of a way that comes to this position by a step of this length.
-fn Flood.cost_by(self, at: u32, run: Run) -> Int {
+fn Flood.cost_by(self, at: u32, run: Run) -> Cost {
   proved require at < @links.size
 
-  @costs[at] + 2 * Int(run)
+  @costs[at].plus(run)
 }
 
 // Links the flats and hollows that are one step of this length from a position.
@@ -270,7 +268,7 @@ inline fn Flood.spread_by(edit self, at: u32, run: Run) {
   claim terminates
   claim never panics
   claim @grew_from(old self) and @has_spread_by(at, run)
-  claim @costs_at_most(@cost_by(at, run)) and @has_whole_lakes(@links.size)
+  claim @costs_at_most(@costs[at], extra: run) and @has_whole_lakes(@links.size)
   claim every later in old @links.size..@links.size { @costs[later] == @cost_by(at, run) }
 
   cost = @cost_by(at, run)
@@ -295,10 +293,11 @@ inline fn Flood.spread_by(edit self, at: u32, run: Run) {
 }
 
 // Several neighbors may offer a cell a way at this cost, and its water takes the first.
-fn Flood.first_way_off(self, cell: u32, cost: Int) -> Link {
+fn Flood.first_way_off(self, cell: u32, cost: Cost) -> Link {
   proved require cell < @spots.size and @spots[cell].position == unlinked
   proved require any at, link in @links {
-    @grid.touches(cell, link.cell) and @costs[at] + 2 * @grid.run(cell, link.cell) == cost
+    @grid.touches(cell, link.cell)
+      and cost.is_exactly(@costs[at], extra: @grid.run(cell, link.cell))
   }
 
   claim never panics
@@ -327,7 +326,7 @@ fn Flood.fill_hollow(edit self) {
   spec cost = (old @costs)[first]
 
   proved require is_under(@cells, @links[@links.size - 1].cell, @tide)
-  proved require @costs[@links.size - 1] > 0 and @is_front(@costs[@links.size - 1])
+  proved require @costs[@links.size - 1] != off_to_sea and @is_front(@costs[@links.size - 1])
   proved require @has_no_slope_left() and @has_whole_lakes(@links.size - 1)
   claim terminates
   claim never panics

@@ -92,7 +92,7 @@ spec fn Flood.has_whole_lakes(self, end: Int) -> Bool {
 }
 
 // The links from this position on are under the tide, and all have this cost.
-spec fn Flood.is_lake_from(self, first: Int, cost: Int) -> Bool {
+spec fn Flood.is_lake_from(self, first: Int, cost: Cost) -> Bool {
   every at, link in @links {
     if at >= first {
       link.level == @tide and is_under(@cells, link.cell, @tide) and @costs[at] == cost
@@ -105,22 +105,24 @@ spec fn is_cost_of(
   grid: Grid,
   cells: [Ground],
   links: [Link],
-  costs: [Int],
+  costs: [Cost],
   at: Int,
   link: Link,
-  cost: Int,
+  cost: Cost,
 ) -> Bool {
-  0 <= cost <= 28 * at + 1
-    and if link.next is some(next)
-        and links.get(next) is some(below)
-        and below.level == link.level {
-          costs.get(next) == cost - 2 * step_length(grid, cells, link.level, link.cell, below.cell)
-        } else {
-          cost <= 1
-        }
+  // A way takes at most one step for each earlier link, so no cost can overflow.
+  longest_step = 14
+  if cost.length() > longest_step * at { return false }
+
+  if link.next is some(next) and links.get(next) is some(below) and below.level == link.level {
+    step = step_length(grid, cells, link.level, link.cell, below.cell)
+    costs.get(next) is some(rest) and cost.is_exactly(rest, extra: step)
+  } else {
+    cost.length() == 0
+  }
 }
 
-spec fn are_costs(grid: Grid, cells: [Ground], links: [Link], costs: [Int]) -> Bool {
+spec fn are_costs(grid: Grid, cells: [Ground], links: [Link], costs: [Cost]) -> Bool {
   costs.size == links.size
     and every at, link in links { is_cost_of(grid, cells, links, costs, at, link, costs[at]) }
 }
@@ -130,36 +132,43 @@ spec fn is_cheapest(
   grid: Grid,
   cells: [Ground],
   links: [Link],
-  costs: [Int],
+  costs: [Cost],
   link: Link,
-  cost: Int,
+  cost: Cost,
 ) -> Bool {
   costs.size == links.size and every other, beside in links {
     if beside.level == link.level and grid.touches(link.cell, beside.cell) {
       step = step_length(grid, cells, link.level, link.cell, beside.cell)
-      -2 * step <= cost - costs[other] <= 2 * step
+      cost.is_at_most(costs[other], extra: step) and costs[other].is_at_most(cost, extra: step)
     }
   }
 }
 
-spec fn is_in_order(shore: [u32], costs: [Int]) -> Bool {
+// The shore goes from its cheapest link to its dearest.
+spec fn is_in_order(shore: [u32], costs: [Cost]) -> Bool {
   (every at in shore { at < costs.size }) and every turn, at in shore {
     every earlier in 0..turn { costs[shore[earlier]] <= costs[at] }
   }
 }
 
-spec fn Flood.costs_at_most(self, most: Int) -> Bool {
-  every at, link in @links { link.level < @tide or @costs[at] <= most }
+// No link at the tide's level costs more than `most` would, if that were longer by `extra`.
+spec fn Flood.costs_at_most(self, most: Cost, extra: Int) -> Bool {
+  every at, link in @links { link.level < @tide or @costs[at].is_at_most(most, extra) }
+}
+
+// Each link at the tide's level is a way off, as it is until the tide spreads over a flat.
+spec fn Flood.has_only_ways_off(self) -> Bool {
+  every at, link in @links { link.level < @tide or @costs[at].length() == 0 }
 }
 
 // No link at the tide's level costs more than this, and none offers an unlinked cell less.
-spec fn Flood.is_front(self, cost: Int) -> Bool {
-  @costs_at_most(cost) and every at, link in @links {
+spec fn Flood.is_front(self, cost: Cost) -> Bool {
+  @costs_at_most(cost, extra: 0) and every at, link in @links {
     every other, beside in @spots {
       if beside.position == unlinked
           and beside.level <= link.level
           and @grid.touches(link.cell, other) {
-        cost <= @costs[at] + 2 * @grid.run(link.cell, other)
+        cost.is_at_most(@costs[at], extra: @grid.run(link.cell, other))
       }
     }
   }
@@ -205,7 +214,7 @@ proof fn is_like_the_first(flood: Flood, cell: Int) {
 }
 
 // Links that are the cheapest are also on the shortest ways, as flats.stet measures them.
-proof fn cheapest_is_shortest(drainage: Drainage, cells: [Ground], costs: [Int]) {
+proof fn cheapest_is_shortest(drainage: Drainage, cells: [Ground], costs: [Cost]) {
   require are_costs(drainage.grid, cells, drainage.links, costs)
   require every at, link in drainage.links {
     is_cheapest(drainage.grid, cells, drainage.links, costs, link, costs[at])
@@ -213,6 +222,5 @@ proof fn cheapest_is_shortest(drainage: Drainage, cells: [Ground], costs: [Int])
 
   claim drainage.has_no_shortcut(cells)
 
-  // Apart from the 1 for missing the sea, a cost is twice the length.
-  prove every at, cost in costs { 0 <= cost - 2 * drainage.length_off(cells, at) <= 1 }
+  prove every at, cost in costs { cost.length() == drainage.length_off(cells, at) }
 }
