@@ -1,16 +1,7 @@
 import erosion { Edge, Habits, Ledger, Survey, Terrain }
-import ./maps { Sketch, all_cells }
+import ./maps { Sketch, aged, all_cells, no_creep }
 
 type Steps = Int where 0 <= it <= 20
-
-// Creep is left out unless a test asks for it, so that the water's work can be checked by hand.
-const no_creep = Habits { creep: 0 }
-
-fn aged(survey: Survey, steps: Size, habits: Habits = no_creep) -> Terrain {
-  var terrain = Terrain.new(survey)
-  terrain.age(steps, habits)
-  terrain
-}
 
 // One row of cells, which drains to the east.
 fn slope(heights: [Int]) -> Survey {
@@ -63,14 +54,14 @@ test "no spike or pit goes beyond the original heights" (
 
 test "aging in two calls is the same as in one" (sketch: Sketch, first: Steps, second: Steps) {
   survey = each(sketch.survey(), sketch.coast())
-  var terrain = aged(survey, first, Habits {})
+  var terrain = aged(survey, first)
   terrain.age(second)
-  expect terrain.heights() == aged(survey, first + second, Habits {}).heights()
+  expect terrain.heights() == aged(survey, first + second).heights()
 }
 
 test "without rain nothing changes" (sketch: Sketch) {
   survey = Survey { ..each(sketch.survey(), sketch.coast()), rainfall: :everywhere(0) }
-  expect aged(survey, 3, Habits {}).heights() == survey.heights
+  expect aged(survey, 3).heights() == survey.heights
 }
 
 // The share that's cut is root(rain) / (root(rain) + 10 * hardness), rounded down.
@@ -90,7 +81,7 @@ test "steep, wet and soft ground is cut fastest" {
     hardness: :everywhere(hardness),
   }
 
-  expect aged(survey, 1).heights() == [drop - cut, 0]
+  expect aged(survey, 1, no_creep).heights() == [drop - cut, 0]
 }
 
 // Of the drop of 10,000, the share is 10 / (10 + 14 * 100), where a straight step would lose 99.
@@ -99,40 +90,40 @@ test "a diagonal is cut as a slope of 1.4 cells, and doesn't creep" {
 }
 
 test "a busy channel is cut faster than its head" {
-  heights = aged(slope([4000, 3000, 2000, 1000, 0]), 1).heights()
+  heights = aged(slope([4000, 3000, 2000, 1000, 0]), 1, no_creep).heights()
   expect heights == [3990, 2986, 1983, 981, 0]
 }
 
 test "wear of less than a unit adds up" {
-  expect aged(slope([1, 0]), 100).heights() == [1, 0]
-  expect aged(slope([1, 0]), 102).heights() == [0, 0]
+  expect aged(slope([1, 0]), 100, no_creep).heights() == [1, 0]
+  expect aged(slope([1, 0]), 102, no_creep).heights() == [0, 0]
 }
 
 test "a lake drains as its spill point is cut, unless that's fixed" {
   survey = slope([100, 1000, 0])
-  expect aged(survey, 500).waters().lakes().is_empty()
-  expect aged(Survey { ..survey, fixed: [1] }, 500).heights() == [100, 1000, 0]
+  expect aged(survey, 500, no_creep).waters().lakes().is_empty()
+  expect aged(Survey { ..survey, fixed: [1] }, 500, no_creep).heights() == [100, 1000, 0]
 }
 
 test "water doesn't cut the edge that holds a lake in, though that can creep" {
   survey = Survey { ..slope([9000, 0, 1000]), fixed: [0] }
-  expect aged(survey, 100).heights() == survey.heights
-  expect aged(survey, 1, Habits {}).heights() == [9000, 29, 971]
+  expect aged(survey, 100, no_creep).heights() == survey.heights
+  expect aged(survey, 1).heights() == [9000, 29, 971]
 }
 
 test "a lake spreads sediment along its bed, until it's full" {
   survey = Survey { ..slope([10_100, 0, 0, 0, 100, 0]), fixed: [4] }
-  early = aged(survey, 1)
+  early = aged(survey, 1, no_creep)
   expect early.heights() == [10_001, 50, 49, 0, 100, 0]
   expect early.ledger() == Ledger { removed: 99, deposited: 99, carried_off: 0 }
 
-  late = aged(survey, 10)
+  late = aged(survey, 10, no_creep)
   expect late.waters().lakes().is_empty() and late.ledger().carried_off > 0
 }
 
 test "a stream drops its load where it slows, unless settling is off" {
   survey = slope([20_000, 10_000, 30, 20, 10, 0])
-  sediment = aged(survey, 1).sediment()
+  sediment = aged(survey, 1, no_creep).sediment()
   expect sediment[..2] == [0, 0] and sediment[2] > sediment[3] > sediment[4] > 0
   expect aged(survey, 1, Habits { ..no_creep, settling: 0 }).ledger().deposited == 0
 }
@@ -159,7 +150,7 @@ test "where streams meet, sediment piles up as far as the highest of them" {
     fixed: [1, 3, 4, 5, 7],
   }
 
-  expect aged(survey, 1).heights()[2] == 30
+  expect aged(survey, 1, no_creep).heights()[2] == 30
 }
 
 // The only water on cell 2 comes over a sill of 20. The bank east of it slopes that way too.
@@ -173,7 +164,7 @@ test "a dry bank doesn't let sediment pile up above the water that brought it" {
     fixed: [1],
   }
 
-  expect aged(survey, 1).heights()[2] == 20
+  expect aged(survey, 1, no_creep).heights()[2] == 20
 }
 
 test "a trickle off a high bank lets a stream pile sediment above itself" {
@@ -186,7 +177,7 @@ test "a trickle off a high bank lets a stream pile sediment above itself" {
     fixed: [1, 3],
   }
 
-  expect aged(survey, 1).heights()[2] == 163
+  expect aged(survey, 1, no_creep).heights()[2] == 163
 }
 
 test "sediment never piles up above the highest water that runs in" (
@@ -214,17 +205,17 @@ test "sediment is as hard as the habits say, but no harder than the rock under i
 
 test "sediment on hard rock washes away, and the rock stays" {
   survey = Survey { ..slope([1000, 10, 0]), hardness: :per_cell([1, 65_535, 100]) }
-  expect aged(survey, 1).sediment()[1] > 100
-  expect aged(survey, 1000).heights() == [10, 10, 0]
+  expect aged(survey, 1, no_creep).sediment()[1] > 100
+  expect aged(survey, 1000, no_creep).heights() == [10, 10, 0]
 }
 
 // The fixed rim keeps the water still, so only creep moves anything.
 test "a bank creeps down under rain, but not from or onto a fixed cell" {
   (width, edge) = each((3, Edge.east), (1, Edge.south))
   survey = Survey { width, heights: [10_000, 0, 20_000], open_edges: [edge], fixed: [2] }
-  expect aged(survey, 1, Habits {}).heights() == [9703, 297, 20_000]
+  expect aged(survey, 1).heights() == [9703, 297, 20_000]
   expect aged(survey, 1, Habits { creep: 65_535 }).heights() == [7500, 2500, 20_000]
-  expect aged(Survey { ..survey, fixed: [1, 2] }, 1, Habits {}).heights() == survey.heights
+  expect aged(Survey { ..survey, fixed: [1, 2] }, 1).heights() == survey.heights
 }
 
 // The share that creeps is 3 * root(rain) / (root(rain) + 10 * hardness).
@@ -237,7 +228,7 @@ test "a bank creeps by its own rain and hardness" {
     fixed: [2],
   }
 
-  expect aged(survey, 1, Habits {}).heights() == [10_000 - crept, crept, 20_000]
+  expect aged(survey, 1).heights() == [10_000 - crept, crept, 20_000]
 }
 
 // The peak slumps onto cell 1, and fixed cells hold the water.
@@ -254,7 +245,7 @@ test "sediment creeps as slowly as the rock under it" {
 }
 
 test "what creeps onto an outlet is washed off again" {
-  expect aged(slope([1000, 0]), 5000, Habits {}).heights() == [0, 0]
+  expect aged(slope([1000, 0]), 5000).heights() == [0, 0]
 }
 
 // The rock that's cut from a straight slope of 20 cells, which faces its one open edge.

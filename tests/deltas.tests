@@ -1,7 +1,5 @@
-import erosion { Edge, Habits, Ledger, Survey, Terrain }
-import ./maps { Sketch, aged, all_cells, coast, is_on_open_edge, sea_of }
-
-const no_creep = Habits { creep: 0 }
+import erosion { Edge, Ledger, Survey, Terrain }
+import ./maps { Sketch, aged, all_cells, coast, is_on_open_edge, no_creep, sea_of }
 
 test "each sea cell takes up to half of its depth, and the rest is carried off" {
   terrain = aged(coast([10_000, -100, -60, -7, -500]), 1, no_creep)

@@ -1,7 +1,5 @@
 import erosion { Habits, Ledger, Survey }
-import ./maps { aged, coast }
-
-const no_creep = Habits { creep: 0 }
+import ./maps { aged, coast, no_creep }
 
 test "a shallow lake's bed rises at most halfway, though its spill point is cut" {
   (bed, after, deposited) = each((990, 995, 17), (983, 992, 18), (982, 983, 1))

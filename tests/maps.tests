@@ -56,6 +56,9 @@ pub fn rises_for(heights: [Int], seed: u32) -> List<Int> {
   rises
 }
 
+// With this, only the water moves anything, so a test's answers can be worked out by hand.
+pub const no_creep = Habits { creep: 0 }
+
 pub fn aged(survey: Survey, steps: Size, habits: Habits = Habits {}) -> Terrain {
   var terrain = Terrain.new(survey)
   terrain.age(steps, habits)

@@ -2,7 +2,8 @@
 // All that it takes from the package is where each cell's water goes, so keep its sums its own.
 import erosion { Habits, Ledger, Survey, Terrain, Waters }
 import ./maps {
-  Sketch, aged, all_cells, distance, hardness_of, is_on_open_edge, rain_on, rises_for, sea_of,
+  Sketch, aged, all_cells, distance, hardness_of, is_on_open_edge, no_creep, rain_on, rises_for,
+  sea_of,
 }
 
 type Steps = Int where 1 <= it <= 6
@@ -221,7 +222,7 @@ test "water leaves no lake's bed more than halfway up to its surface" (
   odd_habits: Habits,
 ) {
   survey = each(sketch.survey(), sketch.coast())
-  habits = each(Habits {}, Habits { creep: 0 }, odd_habits)
+  habits = each(Habits {}, no_creep, odd_habits)
   var plain = PlainTerrain.new(survey, habits)
   plain.creep_all()
 

@@ -1,5 +1,5 @@
-import erosion { Habits, Lake, Ledger, Problem, Survey, Terrain }
-import ./maps { Sketch, aged, coast, rises_for }
+import erosion { Lake, Ledger, Problem, Survey, Terrain }
+import ./maps { Sketch, aged, coast, no_creep, rises_for }
 
 // One row of cells, which is open to the east and has no sea.
 fn row(heights: [Int], fixed: [Int] = []) -> Terrain {
@@ -29,7 +29,7 @@ test "a raised ridge dams a river, but not in drainage that was worked out befor
 }
 
 test "the seabed comes up with its sediment" {
-  var terrain = aged(coast([10_000, -100, -60, -7, -500]), 1, Habits { creep: 0 })
+  var terrain = aged(coast([10_000, -100, -60, -7, -500]), 1, no_creep)
   expect terrain.heights() == [9901, -50, -30, -3, -500]
 
   terrain.raise(:everywhere(3))
@@ -45,7 +45,7 @@ test "the seabed comes up with its sediment" {
 test "raised rock wears like any other" {
   var terrain = row([0, 0, 0])
   terrain.raise(:per_cell([10_000, 0, 0]))
-  terrain.age(1, Habits { creep: 0 })
+  terrain.age(1, no_creep)
   expect terrain.heights() == [9901, 70, 0] and terrain.sediment() == [0, 70, 0]
   expect terrain.ledger() == Ledger { removed: 99, deposited: 70, carried_off: 29, raised: 10_000 }
 }
@@ -88,13 +88,13 @@ test "a rise of 0 changes nothing, not even wear of less than a unit" {
 
 test "a rise keeps wear of less than a unit" {
   var terrain = row([1, 0])
-  terrain.age(100, Habits { creep: 0 })
+  terrain.age(100, no_creep)
   terrain.raise(:everywhere(5))
   expect terrain.heights() == [6, 5]
 
-  terrain.age(1, Habits { creep: 0 })
+  terrain.age(1, no_creep)
   expect terrain.heights() == [6, 5]
-  terrain.age(1, Habits { creep: 0 })
+  terrain.age(1, no_creep)
   expect terrain.heights() == [5, 5]
 }
 
