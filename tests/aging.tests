@@ -1,12 +1,7 @@
 import erosion { Edge, Habits, Ledger, Survey, Terrain }
-import ./maps { Sketch, aged, all_cells, no_creep }
+import ./maps { Sketch, aged, all_cells, no_creep, row }
 
 type Steps = Int where 0 <= it <= 20
-
-// One row of cells, which drains to the east.
-fn slope(heights: [Int]) -> Survey {
-  Survey { width: heights.size, heights: copy heights, open_edges: [:east] }
-}
 
 // Three cells that drain to the south-east, between walls that are fixed and get no rain.
 fn diagonal(top: Int, middle: Int, bottom: Int) -> Survey {
@@ -75,11 +70,7 @@ test "steep, wet and soft ground is cut fastest" {
     (10_000, 1, 0, 10_000),
   )
 
-  survey = Survey {
-    ..slope([drop, 0]),
-    rainfall: :everywhere(rain),
-    hardness: :everywhere(hardness),
-  }
+  survey = Survey { ..row([drop, 0]), rainfall: :everywhere(rain), hardness: :everywhere(hardness) }
 
   expect aged(survey, 1, no_creep).heights() == [drop - cut, 0]
 }
@@ -90,29 +81,29 @@ test "a diagonal is cut as a slope of 1.4 cells, and doesn't creep" {
 }
 
 test "a busy channel is cut faster than its head" {
-  heights = aged(slope([4000, 3000, 2000, 1000, 0]), 1, no_creep).heights()
+  heights = aged(row([4000, 3000, 2000, 1000, 0]), 1, no_creep).heights()
   expect heights == [3990, 2986, 1983, 981, 0]
 }
 
 test "wear of less than a unit adds up" {
-  expect aged(slope([1, 0]), 100, no_creep).heights() == [1, 0]
-  expect aged(slope([1, 0]), 102, no_creep).heights() == [0, 0]
+  expect aged(row([1, 0]), 100, no_creep).heights() == [1, 0]
+  expect aged(row([1, 0]), 102, no_creep).heights() == [0, 0]
 }
 
 test "a lake drains as its spill point is cut, unless that's fixed" {
-  survey = slope([100, 1000, 0])
+  survey = row([100, 1000, 0])
   expect aged(survey, 500, no_creep).waters().lakes().is_empty()
   expect aged(Survey { ..survey, fixed: [1] }, 500, no_creep).heights() == [100, 1000, 0]
 }
 
 test "water doesn't cut the edge that holds a lake in, though that can creep" {
-  survey = Survey { ..slope([9000, 0, 1000]), fixed: [0] }
+  survey = row([9000, 0, 1000], fixed: [0])
   expect aged(survey, 100, no_creep).heights() == survey.heights
   expect aged(survey, 1).heights() == [9000, 29, 971]
 }
 
 test "a lake spreads sediment along its bed, until it's full" {
-  survey = Survey { ..slope([10_100, 0, 0, 0, 100, 0]), fixed: [4] }
+  survey = row([10_100, 0, 0, 0, 100, 0], fixed: [4])
   early = aged(survey, 1, no_creep)
   expect early.heights() == [10_001, 50, 49, 0, 100, 0]
   expect early.ledger() == Ledger { removed: 99, deposited: 99, carried_off: 0 }
@@ -122,7 +113,7 @@ test "a lake spreads sediment along its bed, until it's full" {
 }
 
 test "a stream drops its load where it slows, unless settling is off" {
-  survey = slope([20_000, 10_000, 30, 20, 10, 0])
+  survey = row([20_000, 10_000, 30, 20, 10, 0])
   sediment = aged(survey, 1, no_creep).sediment()
   expect sediment[..2] == [0, 0] and sediment[2] > sediment[3] > sediment[4] > 0
   expect aged(survey, 1, Habits { ..no_creep, settling: 0 }).ledger().deposited == 0
@@ -133,7 +124,7 @@ test "a stream drops its load where it slows, unless settling is off" {
 test "a stream drops just what it can't carry, which is more on a diagonal" {
   (settling, straight, slanted) = each((10, 0, 11), (50, 56, 65), (100, 74, 80))
   habits = Habits { ..no_creep, settling: u16(settling) }
-  expect aged(slope([10_050, 50, 0]), 1, habits).ledger()
+  expect aged(row([10_050, 50, 0]), 1, habits).ledger()
     == Ledger { removed: 99, deposited: straight, carried_off: 99 - straight }
   expect aged(diagonal(14_050, 50, 0), 1, habits).ledger()
     == Ledger { removed: 99, deposited: slanted, carried_off: 99 - slanted }
@@ -198,13 +189,13 @@ test "sediment never piles up above the highest water that runs in" (
 // 297 creeps onto the outlet, and a flow of 100 washes off 1 / (1 + hardness) of it.
 test "sediment is as hard as the habits say, but no harder than the rock under it" {
   (hardness, washed_off) = each((0, 297), (1, 148), (50, 5), (100, 2), (65_535, 2))
-  survey = Survey { ..slope([10_000, 0]), rainfall: :per_cell([100, 0]) }
+  survey = Survey { ..row([10_000, 0]), rainfall: :per_cell([100, 0]) }
   habits = Habits { sediment_hardness: u16(hardness) }
   expect aged(survey, 1, habits).sediment() == [0, 297 - washed_off]
 }
 
 test "sediment on hard rock washes away, and the rock stays" {
-  survey = Survey { ..slope([1000, 10, 0]), hardness: :per_cell([1, 65_535, 100]) }
+  survey = Survey { ..row([1000, 10, 0]), hardness: :per_cell([1, 65_535, 100]) }
   expect aged(survey, 1, no_creep).sediment()[1] > 100
   expect aged(survey, 1000, no_creep).heights() == [10, 10, 0]
 }
@@ -222,7 +213,7 @@ test "a bank creeps down under rain, but not from or onto a fixed cell" {
 test "a bank creeps by its own rain and hardness" {
   (rain, hardness, crept) = each((400, 100, 588), (100, 200, 149), (0, 100, 0))
   survey = Survey {
-    ..slope([10_000, 0, 20_000]),
+    ..row([10_000, 0, 20_000]),
     rainfall: :per_cell([rain, 100, 100]),
     hardness: :per_cell([hardness, 100, 100]),
     fixed: [2],
@@ -235,7 +226,7 @@ test "a bank creeps by its own rain and hardness" {
 test "sediment creeps as slowly as the rock under it" {
   (hardness, crept) = each((100, 74), (65_535, 0))
   survey = Survey {
-    ..slope([10_000, 0, 0, 20_000]),
+    ..row([10_000, 0, 0, 20_000]),
     hardness: :per_cell([0, hardness, 100, 100]),
     fixed: [3],
   }
@@ -245,7 +236,7 @@ test "sediment creeps as slowly as the rock under it" {
 }
 
 test "what creeps onto an outlet is washed off again" {
-  expect aged(slope([1000, 0]), 5000).heights() == [0, 0]
+  expect aged(row([1000, 0]), 5000).heights() == [0, 0]
 }
 
 // The rock that's cut from a straight slope of 20 cells, which faces its one open edge.

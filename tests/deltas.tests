@@ -1,20 +1,20 @@
 import erosion { Edge, Ledger, Survey, Terrain }
-import ./maps { Sketch, aged, all_cells, coast, is_on_open_edge, no_creep, sea_of }
+import ./maps { Sketch, aged, all_cells, is_on_open_edge, no_creep, row, sea_of }
 
 test "each sea cell takes up to half of its depth, and the rest is carried off" {
-  terrain = aged(coast([10_000, -100, -60, -7, -500]), 1, no_creep)
+  terrain = aged(row([10_000, -100, -60, -7, -500], sea_level: 0), 1, no_creep)
   expect terrain.heights() == [9901, -50, -30, -3, -500]
   expect terrain.ledger() == Ledger { removed: 99, deposited: 84, carried_off: 15 }
 }
 
 test "a load passes over fixed seabed" {
-  terrain = aged(Survey { ..coast([10_000, -100, -60, -7, -500]), fixed: [1] }, 1, no_creep)
+  terrain = aged(row([10_000, -100, -60, -7, -500], sea_level: 0, fixed: [1]), 1, no_creep)
   expect terrain.heights() == [9901, -100, -30, -3, -500]
   expect terrain.ledger() == Ledger { removed: 99, deposited: 34, carried_off: 65 }
 }
 
 test "a delta moves the mouth" {
-  var terrain = Terrain.new(coast([11_000, 999, 900, 500], 1000))
+  var terrain = Terrain.new(row([11_000, 999, 900, 500], sea_level: 1000))
   expect terrain.waters().sea() == [1, 2, 3]
   expect terrain.waters().basins().map(basin => basin.outlet) == [0]
 
@@ -26,7 +26,7 @@ test "a delta moves the mouth" {
 }
 
 test "a cliff wears by its height above the sea, however deep that is" {
-  terrain = aged(coast([10_000, -5000, -9000, -9000]), 1)
+  terrain = aged(row([10_000, -5000, -9000, -9000], sea_level: 0), 1)
   expect terrain.heights() == [10_000 - 297 - 96, -4607, -9000, -9000]
   expect terrain.ledger() == Ledger { removed: 393, deposited: 393, carried_off: 0 }
 }

@@ -1,16 +1,13 @@
-import erosion { Lake, Survey, Terrain, Waters }
+import erosion { Edge, Lake, Survey, Terrain, Waters }
 import random
 
-import ./maps { Sketch, all_cells, distance, is_on_open_edge, neighbors, sea_of }
+import ./maps { Sketch, all_cells, distance, is_on_open_edge, neighbors, row, sea_of }
+
+const both_ends: List<Edge> = [:east, :west]
 
 fn plateau() -> Survey {
   heights = List.filled_by(21 * 21, cell => if cell < 420 { 1000 } else { 0 })
   Survey { width: 21, heights, open_edges: [:south] }
-}
-
-// One row of cells, which is open at both ends.
-fn row(heights: [Int], sea_level: Int? = none) -> Survey {
-  Survey { width: heights.size, heights: copy heights, open_edges: [:east, :west], sea_level }
 }
 
 test "a plateau drains straight to its open side" {
@@ -41,20 +38,21 @@ test "a straight first step wins a tie" {
 }
 
 test "only the steps into a lake and out of it add to a way's length" {
-  waters = Terrain.new(row([7, 7, 7, 7, 7, 1, 1, 1, 7])).waters()
+  waters = Terrain.new(row([7, 7, 7, 7, 7, 1, 1, 1, 7], open_edges: both_ends)).waters()
   expect waters.lakes() == [Lake { level: 7, spill: 8, volume: 18, cells: [5, 6, 7] }]
   expect waters.downstream(2) == 1 and waters.route(3) == [3, 4, 5, 6, 7, 8]
 }
 
 test "the sea wins a tie with an outlet" {
-  waters = Terrain.new(row([-5, 0, 0, 0, 0], 0)).waters()
+  waters = Terrain.new(row([-5, 0, 0, 0, 0], sea_level: 0, open_edges: both_ends)).waters()
   expect waters.route(2) == [2, 1, 0] and waters.route(3) == [3, 4]
 }
 
 test "the sea wins a tie on a flat above it too, and at a lake's rim" {
   (middle, is_mirrored) = (each(7, 1), each(false, true))
   heights: List<Int> = [-5, 3, 7, middle, 7, 3, 2]
-  waters = Terrain.new(row(if is_mirrored { heights.reversed() } else { heights }, 0)).waters()
+  from_west = if is_mirrored { heights.reversed() } else { heights }
+  waters = Terrain.new(row(from_west, sea_level: 0, open_edges: both_ends)).waters()
   expect waters.route(3) == if is_mirrored { [3, 4, 5, 6] } else { [3, 2, 1, 0] }
 }
 

@@ -65,9 +65,14 @@ pub fn aged(survey: Survey, steps: Size, habits: Habits = Habits {}) -> Terrain 
   terrain
 }
 
-// One row of cells, which is open to the east.
-pub fn coast(heights: [Int], sea_level: Int? = 0) -> Survey {
-  Survey { width: heights.size, heights: copy heights, open_edges: [:east], sea_level }
+// A map of one row, from west to east.
+pub fn row(
+  take heights: List<Int>,
+  sea_level: Int? = none,
+  take fixed: List<Int> = [],
+  take open_edges: List<Edge> = [:east],
+) -> Survey {
+  Survey { width: heights.size, heights, open_edges, fixed, sea_level }
 }
 
 // Widens the sea until no more cells belong to it.

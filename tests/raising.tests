@@ -1,13 +1,8 @@
 import erosion { Lake, Ledger, Problem, Survey, Terrain }
-import ./maps { Sketch, aged, coast, no_creep, rises_for }
-
-// One row of cells, which is open to the east and has no sea.
-fn row(heights: [Int], fixed: [Int] = []) -> Terrain {
-  Terrain.new(Survey { ..coast(heights, none), fixed: copy fixed })
-}
+import ./maps { Sketch, aged, no_creep, rises_for, row }
 
 test "a rise is one number for everywhere, or one for each cell" {
-  var terrain = row([30, 20, 10])
+  var terrain = Terrain.new(row([30, 20, 10]))
   expect terrain.ledger().raised == 0
 
   terrain.raise(:everywhere(5))
@@ -19,7 +14,7 @@ test "a rise is one number for everywhere, or one for each cell" {
 }
 
 test "a raised ridge dams a river, but not in drainage that was worked out before" {
-  var terrain = row([400, 300, 200, 100])
+  var terrain = Terrain.new(row([400, 300, 200, 100]))
   before = terrain.waters()
   expect before.lakes().is_empty()
 
@@ -29,7 +24,7 @@ test "a raised ridge dams a river, but not in drainage that was worked out befor
 }
 
 test "the seabed comes up with its sediment" {
-  var terrain = aged(coast([10_000, -100, -60, -7, -500]), 1, no_creep)
+  var terrain = aged(row([10_000, -100, -60, -7, -500], sea_level: 0), 1, no_creep)
   expect terrain.heights() == [9901, -50, -30, -3, -500]
 
   terrain.raise(:everywhere(3))
@@ -43,7 +38,7 @@ test "the seabed comes up with its sediment" {
 }
 
 test "raised rock wears like any other" {
-  var terrain = row([0, 0, 0])
+  var terrain = Terrain.new(row([0, 0, 0]))
   terrain.raise(:per_cell([10_000, 0, 0]))
   terrain.age(1, no_creep)
   expect terrain.heights() == [9901, 70, 0] and terrain.sediment() == [0, 70, 0]
@@ -51,7 +46,7 @@ test "raised rock wears like any other" {
 }
 
 test "a range grows as it wears" {
-  var terrain = row([0, 0, 0, 0])
+  var terrain = Terrain.new(row([0, 0, 0, 0]))
   for _ in 0..5 {
     terrain.raise(:per_cell([3000, 2000, 1000, 0]))
     terrain.age(10)
@@ -63,7 +58,7 @@ test "a range grows as it wears" {
 }
 
 test "an even rise with no sea grows no mountains" {
-  var terrain = row([0, 0, 0, 0])
+  var terrain = Terrain.new(row([0, 0, 0, 0]))
   for _ in 0..5 {
     terrain.raise(:everywhere(1000))
     terrain.age(10)
@@ -74,7 +69,7 @@ test "an even rise with no sea grows no mountains" {
 }
 
 test "a rise of 0 changes nothing, not even wear of less than a unit" {
-  var terrain = row([1000, 500, 0]), never_raised = row([1000, 500, 0])
+  var terrain = Terrain.new(row([1000, 500, 0])), never_raised = Terrain.new(row([1000, 500, 0]))
   for _ in 0..100 {
     terrain.age(1)
     terrain.raise(:everywhere(0))
@@ -87,7 +82,7 @@ test "a rise of 0 changes nothing, not even wear of less than a unit" {
 }
 
 test "a rise keeps wear of less than a unit" {
-  var terrain = row([1, 0])
+  var terrain = Terrain.new(row([1, 0]))
   terrain.age(100, no_creep)
   terrain.raise(:everywhere(5))
   expect terrain.heights() == [6, 5]
@@ -99,7 +94,7 @@ test "a rise keeps wear of less than a unit" {
 }
 
 test "a refused rise changes nothing" {
-  var terrain = row([10, 2_147_483_640, 10])
+  var terrain = Terrain.new(row([10, 2_147_483_640, 10]))
   expect terrain.raise(:per_cell([1, 1])) fails :wrong_layer_size(:rise)
   expect terrain.raise(:per_cell([1, 8, -1])) fails :layer_out_of_range(:rise, 2)
   expect terrain.raise(:everywhere(65_536)) fails :layer_out_of_range(:rise, 0)
@@ -111,7 +106,7 @@ test "a refused rise changes nothing" {
 }
 
 test "a rise is refused for its first fault, at the first cell that has it" {
-  var terrain = row([0, 2_147_483_647, 2_147_483_647])
+  var terrain = Terrain.new(row([0, 2_147_483_647, 2_147_483_647]))
   expect terrain.raise(:per_cell([-1, 1, 1, 1])) fails :wrong_layer_size(:rise)
   expect terrain.raise(:per_cell([0, 65_536, -1])) fails :layer_out_of_range(:rise, 1)
   expect terrain.raise(:everywhere(65_535)) fails :raised_too_high(1)
@@ -126,14 +121,14 @@ test "each refusal of a rise has its own message" {
 }
 
 test "a fixed cell stays behind, and its rise isn't counted" {
-  var terrain = row([30, 20, 10], fixed: [1])
+  var terrain = Terrain.new(row([30, 20, 10], fixed: [1]))
   terrain.raise(:everywhere(100))
   expect terrain.heights() == [130, 20, 110] and terrain.sediment() == [0, 0, 0]
   expect terrain.ledger() == Ledger { removed: 0, deposited: 0, carried_off: 0, raised: 200 }
 }
 
 test "a rise leaves a fixed dam behind, under water" {
-  var terrain = row([400, 300, 450, 100], fixed: [2])
+  var terrain = Terrain.new(row([400, 300, 450, 100], fixed: [2]))
   expect terrain.waters().lakes() == [Lake { level: 450, spill: 2, volume: 200, cells: [0, 1] }]
 
   terrain.raise(:everywhere(500))
@@ -142,7 +137,7 @@ test "a rise leaves a fixed dam behind, under water" {
 }
 
 test "a fixed cell is never too high for a rise, but its number has to be in range" {
-  var terrain = row([2_147_483_647, 0], fixed: [0])
+  var terrain = Terrain.new(row([2_147_483_647, 0], fixed: [0]))
   expect terrain.raise(:per_cell([65_536, 1])) fails :layer_out_of_range(:rise, 0)
   terrain.raise(:everywhere(65_535))
   expect terrain.heights() == [2_147_483_647, 65_535]

@@ -1,9 +1,9 @@
 import erosion { Basin, Habits, Lake, Ledger, Stretch, Survey, Terrain }
-import ./maps { Sketch, aged, all_cells, coast, sea_of }
+import ./maps { Sketch, aged, all_cells, row, sea_of }
 
 type Steps = Int where 1 <= it <= 20
 
-fn coast_with_a_hollow() -> Survey { coast([500, -40, 300, 0, -10, -90, -20]) }
+fn coast_with_a_hollow() -> Survey { row([500, -40, 300, 0, -10, -90, -20], sea_level: 0) }
 
 // The low cell in the middle only touches the open edge at its south-east corner.
 fn cove(corner: Int) -> Survey {
@@ -49,20 +49,20 @@ test "ground at sea level keeps the sea out" {
 }
 
 test "a flat at sea level drains to the sea, unless an outlet is nearer" {
-  survey = Survey { ..coast([0, 0, 0, 0, -5]), open_edges: [:west, :east] }
+  survey = row([0, 0, 0, 0, -5], sea_level: 0, open_edges: [:west, :east])
   waters = Terrain.new(survey).waters()
   expect waters.route(1) == [1, 0] and waters.route(2) == [2, 3, 4]
 }
 
 test "a lagoon spills over a bar at sea level" {
-  waters = Terrain.new(coast([9, -3, 0, -5])).waters()
+  waters = Terrain.new(row([9, -3, 0, -5], sea_level: 0)).waters()
   expect waters.sea() == [3] and waters.route(0) == [0, 1, 2, 3]
   expect waters.lakes() == [Lake { level: 0, spill: 2, volume: 3, cells: [1] }]
 }
 
 test "land on an open edge is an outlet, unless the sea beside it is lower" {
   (height, length) = each((0, 1), (1, 2))
-  waters = Terrain.new(Survey { ..coast([height, -5]), open_edges: [:north] }).waters()
+  waters = Terrain.new(row([height, -5], sea_level: 0, open_edges: [:north])).waters()
   expect waters.route(0) == [0, 1][..length]
 }
 
@@ -82,7 +82,7 @@ test "mouths that run into the same sea cell keep their own basins and rivers" {
 }
 
 test "a map that's all sea has no lakes, basins or rivers" {
-  waters = Terrain.new(coast([30, 20, 10], 2_147_483_647)).waters()
+  waters = Terrain.new(row([30, 20, 10], sea_level: 2_147_483_647)).waters()
   expect waters.sea() == [0, 1, 2]
   expect waters.lakes().is_empty() and waters.basins().is_empty() and waters.rivers(100).is_empty()
 }
@@ -101,21 +101,21 @@ test "no step takes ground from below sea level" (sketch: Sketch, steps: Steps, 
 }
 
 test "a map that's all sea doesn't age" {
-  terrain = aged(coast([30, 20, 10], 2_147_483_647), 100)
+  terrain = aged(row([30, 20, 10], sea_level: 2_147_483_647), 100)
   expect terrain.heights() == [30, 20, 10]
   expect terrain.ledger() == Ledger { removed: 0, deposited: 0, carried_off: 0 }
 }
 
 test "land wears down to sea level, and no further" {
-  terrain = aged(coast([1000, -1]), 5000)
+  terrain = aged(row([1000, -1], sea_level: 0), 5000)
   expect terrain.heights() == [0, 0] and terrain.waters().sea().is_empty()
   expect terrain.ledger() == Ledger { removed: 1000, deposited: 1, carried_off: 999 }
-  expect aged(coast([1000, -1], none), 5000).heights() == [-1, -1]
+  expect aged(row([1000, -1]), 5000).heights() == [-1, -1]
 }
 
 // The fixed rim keeps the water still, so only creep moves anything.
 test "a bank creeps onto a low lake's bed as if that stood at sea level" {
-  survey = Survey { ..coast([10_000, -5000, -9000, 20_000]), fixed: [3] }
+  survey = row([10_000, -5000, -9000, 20_000], sea_level: 0, fixed: [3])
   expect aged(survey, 1).heights() == [9703, -4703, -9000, 20_000]
 }
 
@@ -150,7 +150,7 @@ fn expect_the_same_with(sea_level: Int, survey: Survey, steps: Size) {
 }
 
 test "a sea level at or below the lowest ground is the same as none" {
-  expect_the_same_with(each(10, -2_147_483_648), coast([30, 20, 10], none), 100)
+  expect_the_same_with(each(10, -2_147_483_648), row([30, 20, 10]), 100)
 }
 
 test "a sea level at the lowest ground changes no map" (sketch: Sketch, steps: Steps) {
