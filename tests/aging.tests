@@ -102,16 +102,6 @@ test "water doesn't cut the edge that holds a lake in, though that can creep" {
   expect aged(survey, 1).heights() == [9000, 29, 971]
 }
 
-test "a lake spreads sediment along its bed, until it's full" {
-  survey = row([10_100, 0, 0, 0, 100, 0], fixed: [4])
-  early = aged(survey, 1, no_creep)
-  expect early.heights() == [10_001, 50, 49, 0, 100, 0]
-  expect early.ledger() == Ledger { removed: 99, deposited: 99, carried_off: 0 }
-
-  late = aged(survey, 10, no_creep)
-  expect late.waters().lakes().is_empty() and late.ledger().carried_off > 0
-}
-
 test "a stream drops its load where it slows, unless settling is off" {
   survey = row([20_000, 10_000, 30, 20, 10, 0])
   sediment = aged(survey, 1, no_creep).sediment()

@@ -1,4 +1,4 @@
-import erosion { Survey, Terrain }
+import erosion { Survey, Terrain, Waters }
 import sim
 import tasks
 
@@ -51,13 +51,13 @@ test "water takes the steepest way down" (sketch: Sketch) {
   survey = each(sketch.survey(), sketch.coast())
   waters = Terrain.new(survey).waters()
   for cell in all_cells(survey) {
-    taken = waters.downstream(cell).map(next => slope(survey, waters, cell, next)) else 0
-    expect neighbors(survey, cell).all(other => slope(survey, waters, cell, other) <= taken)
+    taken = waters.downstream(cell).map(next => steepness(survey, waters, cell, next)) else 0
+    expect neighbors(survey, cell).all(other => steepness(survey, waters, cell, other) <= taken)
   }
 }
 
 // The drop over 14 cells, which is a whole number on a diagonal too.
-fn slope(survey: Survey, waters: erosion.Waters, from: Int, to: Int) -> Int {
+fn steepness(survey: Survey, waters: Waters, from: Int, to: Int) -> Int {
   (waters.level(from) - waters.level(to)) * 140 / distance(survey, from, to)
 }
 
@@ -76,18 +76,6 @@ test "water crosses a hollow and climbs out by the open edge" {
   waters = Terrain.new(Survey { width: 5, heights: [0, 9, 2, 5, 4], open_edges: [:east] }).waters()
   expect waters.route(0) == [0, 1, 2, 3, 4]
   expect [0, 1, 2, 3, 4].map(cell => waters.level(cell)) == [9, 9, 5, 5, 4]
-}
-
-test "a flat drains to its nearest way off" {
-  survey = Survey { width: 6, heights: [7, 7, 7, 7, 7, 7], open_edges: [:west, :east] }
-  waters = Terrain.new(survey).waters()
-  expect waters.route(2) == [2, 1, 0] and waters.route(3) == [3, 4, 5]
-}
-
-test "a flat drains through a long lake before a shorter way over dry ground" {
-  heights = [5, 1, 1, 1, 1, 1, 1, 1, 5, 5, 5, 5]
-  waters = Terrain.new(Survey { width: 12, heights, open_edges: [:west, :east] }).waters()
-  expect waters.route(8) == [8, 7, 6, 5, 4, 3, 2, 1, 0] and waters.route(9) == [9, 10, 11]
 }
 
 test "of equally steep ways down, water takes the first one clockwise from the north" {

@@ -10,6 +10,11 @@ fn plateau() -> Survey {
   Survey { width: 21, heights, open_edges: [:south] }
 }
 
+test "a flat drains to its nearest way off" {
+  waters = Terrain.new(row([7, 7, 7, 7, 7, 7], open_edges: both_ends)).waters()
+  expect waters.route(2) == [2, 1, 0] and waters.route(3) == [3, 4, 5]
+}
+
 test "a plateau drains straight to its open side" {
   waters = Terrain.new(plateau()).waters()
   for cell in 0..420 { expect waters.downstream(cell) == cell + 21 }
@@ -43,6 +48,11 @@ test "only the steps into a lake and out of it add to a way's length" {
   expect waters.downstream(2) == 1 and waters.route(3) == [3, 4, 5, 6, 7, 8]
 }
 
+test "a flat drains through a long lake before a shorter way over dry ground" {
+  waters = Terrain.new(row([5, 1, 1, 1, 1, 1, 1, 1, 5, 5, 5, 5], open_edges: both_ends)).waters()
+  expect waters.route(8) == [8, 7, 6, 5, 4, 3, 2, 1, 0] and waters.route(9) == [9, 10, 11]
+}
+
 test "the sea wins a tie with an outlet" {
   waters = Terrain.new(row([-5, 0, 0, 0, 0], sea_level: 0, open_edges: both_ends)).waters()
   expect waters.route(2) == [2, 1, 0] and waters.route(3) == [3, 4]
@@ -57,7 +67,7 @@ test "the sea wins a tie on a flat above it too, and at a lake's rim" {
 }
 
 // Mostly level ground, with some walls and pits. Its sea is at that level, lower or missing.
-fn plain(sketch: Sketch, sea_level: Int?) -> Survey {
+fn mostly_level(sketch: Sketch, sea_level: Int?) -> Survey {
   var rng = random.new(sketch.seed), survey = Survey { ..sketch.survey(), sea_level }
   for edit height in survey.heights { height = [7, 7, 7, 7, 7, 7, 7, 90, 5, 0][rng.below(10)] }
   survey
@@ -75,9 +85,9 @@ fn each_map(sketch: Sketch) -> Survey {
     sketch.survey(),
     sketch.coast(),
     filled(sketch),
-    plain(sketch, none),
-    plain(sketch, 7),
-    plain(sketch, 3),
+    mostly_level(sketch, none),
+    mostly_level(sketch, 7),
+    mostly_level(sketch, 3),
   )
 }
 

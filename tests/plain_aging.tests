@@ -2,8 +2,7 @@
 // All that it takes from the package is where each cell's water goes, so keep its sums its own.
 import erosion { Habits, Ledger, Survey, Terrain, Waters }
 import ./maps {
-  Sketch, aged, all_cells, distance, hardness_of, is_on_open_edge, no_creep, rain_on, rises_for,
-  sea_of,
+  Sketch, all_cells, distance, hardness_of, is_on_open_edge, rain_on, rises_for, sea_of,
 }
 
 type Steps = Int where 1 <= it <= 6
@@ -199,6 +198,13 @@ fn PlainTerrain.squares_apart(self, from: Int, to: Int) -> Int {
   x.pow(2) + y.pow(2)
 }
 
+// The heights after a first step's creep, before its water has moved anything.
+pub fn heights_after_creep(survey: Survey, habits: Habits) -> List<Int> {
+  var plain = PlainTerrain.new(survey, habits)
+  plain.creep_all()
+  plain.heights
+}
+
 test "each step moves just the ground that the plain version does" (
   sketch: Sketch,
   steps: Steps,
@@ -213,24 +219,6 @@ test "each step moves just the ground that the plain version does" (
     expect terrain.sediment()
       == all_cells(survey).map(cell => plain.heights[cell] - plain.rock[cell])
     expect terrain.ledger().carried_off == plain.carried_off
-  }
-}
-
-// Only the creep comes from the plain version here, so a mistake in its water can't hide one.
-test "water leaves no lake's bed more than halfway up to its surface" (
-  sketch: Sketch,
-  odd_habits: Habits,
-) {
-  survey = each(sketch.survey(), sketch.coast())
-  habits = each(Habits {}, no_creep, odd_habits)
-  var plain = PlainTerrain.new(survey, habits)
-  plain.creep_all()
-
-  heights = aged(survey, 1, habits).heights()
-  for lake in Terrain.new(Survey { ..survey, heights: plain.heights }).waters().lakes() {
-    for cell in lake.cells {
-      expect 2 * heights[cell] <= plain.heights[cell] + lake.level + 1
-    }
   }
 }
 

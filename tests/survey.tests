@@ -94,8 +94,8 @@ test "repeats in a survey's lists change nothing, and don't slow the aging" {
     fixed: List.filled(1_000_000, 7),
   }
 
-  var plain = Terrain.new(once), terrain = Terrain.new(repeated)
-  plain.age(2)
+  var expected = Terrain.new(once), terrain = Terrain.new(repeated)
+  expected.age(2)
   terrain.age(2)
-  expect terrain.heights() == plain.heights()
+  expect terrain.heights() == expected.heights()
 }
