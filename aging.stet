@@ -6,25 +6,20 @@ import ./ground {
   Current, Ground, Habits, Share, Span, keeps_fixed, keeps_low_ground, keeps_rock, max_flow,
   max_total, only_wears, total_height,
 }
+import ./piling { PileLimits, halfway_up }
 
 // The water over one link.
 data Water {
   load: Int,  // The ground that it holds.
   surface: i32,
-  ceiling: i32,  // The highest water that runs into it. Sediment can't pile up above that.
-  brim: i32,     // Nor can it above this, which only limits a lake's bed.
-}
-
-// A lake's bed may rise halfway to its surface in a step, rounded up.
-fn brim_of(bed: i32, level: i32) -> i32 {
-  if bed < level { i32(bed + (Int(level) - bed + 1) / 2) } else { i32.max_value() }
+  limits: PileLimits,  // How high it may pile that ground.
 }
 
 spec fn total_load(waters: [Water]) -> Int { waters.sum(water => water.load) }
 
 spec fn are_within(waters: [Water], span: Span) -> Bool {
   every water in waters {
-    span.low <= water.surface <= span.high and water.ceiling <= span.high
+    span.low <= water.surface <= span.high and water.limits.highest_water <= span.high
   }
 }
 
@@ -179,7 +174,7 @@ fn cut_beds(
   claim every water in result { water.load >= 0 }
   claim every cell, was in old cells { cells[cell].height <= was.height }
   claim every at, link in links {
-    result[at].brim == brim_of((old cells)[link.cell].height, link.level)
+    result[at].limits.halfway_before_cuts == halfway_up((old cells)[link.cell].height, link.level)
   }
 
   claim every span: Span {
@@ -199,12 +194,11 @@ fn cut_beds(
     if links.get(at + lookahead) is some(soon) { cells.prefetch(soon.cell) }
     edit ground = cells[link.cell]
     toward = link.next.map(next => waters[next].surface) else max(ground.rock, sea_level)
-
-    // This comes before the cut, and holds even if the cuts downstream have drained the lake.
-    brim = brim_of(ground.height, link.level)
+    halfway_before_cuts = halfway_up(ground.height, link.level)
     load = ground.cut(Current { flow: flows[at], run: link.run, toward }, habits)
     surface = max(ground.height, toward)
-    waters.push(Water { load, surface, ceiling: surface, brim })
+    limits = PileLimits { highest_water: surface, halfway_before_cuts }
+    waters.push(Water { load, surface, limits })
   }
 
   waters
@@ -235,7 +229,9 @@ fn carry_loads(
   }
 
   claim every at, link in links {
-    cells[link.cell].height <= max((old cells)[link.cell].height, (old waters)[at].brim)
+    if (old waters)[at].limits.halfway_before_cuts is some(halfway) {
+      cells[link.cell].height <= max((old cells)[link.cell].height, halfway)
+    }
   }
 
   claim every span: Span {
@@ -257,14 +253,14 @@ fn carry_loads(
 
     if links.get(at - lookahead) is some(soon) { cells.prefetch(soon.cell) }
     link = links[at]
-    Water { load, surface, ceiling, brim } = waters[at]
+    Water { load, surface, limits } = waters[at]
     if link.next is some(next) {
       edit ground = cells[link.cell]
       edit below = waters[next]
       current = Current { flow: flows[at], run: link.run, toward: below.surface }
-      below.load += load - ground.settle(load, current, min(ceiling, brim), habits)
+      below.load += load - ground.settle(load, current, limits, habits)
       if current.flow > 0 {
-        below.ceiling = max(below.ceiling, max(surface, ground.height))
+        below.limits.highest_water = max(below.limits.highest_water, max(surface, ground.height))
       }
     } else {
       carried_off += load

@@ -1,5 +1,6 @@
 // The ground in one cell of the map, and how running water and a rise change it.
 import ./grid { Run, max_cells, straight }
+import ./piling { PileLimits, half_depth }
 
 // Wear is counted in small parts of a unit, so that slow wear isn't rounded away.
 const parts_per_unit = 1 << 24
@@ -156,34 +157,35 @@ fn Ground.loosen(edit self, parts: Int) -> Int {
 // Any rock that was above the ground as it is now has been worn away.
 pub fn Ground.lower_bedrock(edit self) { @rock = min(@rock, @height) }
 
-// Drops the part of a load that the current can't carry, and returns how much that was. The ground
-// isn't raised above `ceiling`.
-pub fn Ground.settle(edit self, load: Int, current: Current, ceiling: i32, habits: Habits) -> Int {
+// Drops the part of a load that the current can't carry, as far as there's room for it, and returns
+// how much that was. In a lake, the current can't carry any.
+pub fn Ground.settle(
+  edit self,
+  load: Int,
+  current: Current,
+  limits: PileLimits,
+  habits: Habits,
+) -> Int {
   proved require load >= 0
   claim never panics
   claim 0 <= result <= load
 
-  if @is_fixed or load == 0 or @height >= ceiling { return 0 }
+  if @is_fixed or load == 0 { return 0 }
+  room = limits.room(@height, current.toward)
+  if room <= 0 { return 0 }
 
-  // Ground that's still under water takes only half of its depth. That spreads a delta out, where
-  // filling each cell in turn would build a thin causeway.
   drop = Int(@height) - current.toward
-  wanted = if drop < 0 {
-    min(load, (1 - drop) / 2)
-  } else {
-    overload(load, drop, current, habits.settling)
-  }
-
-  amount = min(wanted, Int(ceiling) - @height)
+  wanted = if drop < 0 { load } else { overload(load, drop, current, habits.settling) }
+  amount = min(wanted, room)
   @height = i32(@height + amount)
   amount
 }
 
-// The most that the seabed takes in one step, which is half of its depth, rounded up.
+// The most that the seabed takes in one step.
 pub fn Ground.room_under(self, sea_level: i32) -> u32 {
   proved require @height <= sea_level
 
-  if @is_fixed { 0 } else { u32((Int(sea_level) - @height + 1) / 2) }
+  if @is_fixed { 0 } else { half_depth(@height, sea_level) }
 }
 
 // A current can carry `flow * drop / (run * settling)`. Whatever it drops makes its bed steeper, so
