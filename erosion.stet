@@ -8,9 +8,10 @@ import ./grid as grids { Grid }
 import ./ground as grounds {
   Ground, Span, keeps_fixed, keeps_low_ground, max_raised, max_total, only_wears, total_height,
 }
+import ./raising { due_before, due_rise }
 import ./regions
 import ./rivers
-import ./survey as surveys { due_before, due_rise }
+import ./survey as surveys
 import ./waters as water
 
 pub type Basin = regions.Basin
@@ -134,31 +135,7 @@ pub fn Terrain.raise(edit self, rise: Layer) fails Problem {
     identical(self, old self)
   }
 
-  rises = surveys.read_layer(rise, :rise, @cells.size)
-  var total = 0
-  for cell, ground in @cells {
-    invariant total == due_before(rise, before, cell) and 0 <= total <= cell * 65_535
-    invariant every done in 0..cell { before[done].height + due_rise(rise, before, done) < 1 << 31 }
-
-    lift = ground.lift(rises[cell])
-    if Int(ground.height) + lift > i32.max_value() { fail :raised_too_high(cell) }
-    total += lift
-  }
-
-  if total > max_raised - @raised { fail :too_much_raised }
-
-  for cell in 0..@cells.size {
-    invariant total_height(@cells) == total_height(before) + due_before(rise, before, cell)
-    invariant @cells.sum(ground => ground.rock)
-      == before.sum(ground => ground.rock) + due_before(rise, before, cell)
-
-    // This shows quickly that the rise can't overflow.
-    prove @cells[cell] == before[cell]
-      and before[cell].lift(rises[cell]) == due_rise(rise, before, cell)
-    @cells[cell].raise(rises[cell])
-  }
-
-  @raised += total
+  @raised += raising.raise(edit @cells, rise, allowance: max_raised - @raised)
 }
 
 // The height of each cell's ground, which may be under a lake or the sea.

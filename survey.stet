@@ -87,25 +87,6 @@ spec fn gives(layer: Layer, cell: Int, value: Int) -> Bool {
   }
 }
 
-// How far a cell has to go up, in a rise that fits the map.
-pub spec fn due_rise(rise: Layer, cells: [Ground], cell: Int) -> Int {
-  ground = cells.get(cell) else return 0
-  if ground.is_fixed { return 0 }
-  match rise {
-    :everywhere(number) => number
-    :per_cell(numbers) => numbers.get(cell) else 0
-  }
-}
-
-// The total that's due to the cells whose numbers are below `end`.
-pub spec fn due_before(rise: Layer, cells: [Ground], end: Int) -> Int {
-  if end <= 0 {
-    0
-  } else {
-    due_before(rise, cells, end - 1) + due_rise(rise, cells, end - 1)
-  }
-}
-
 pub fn read_grid(survey: Survey) -> Grid fails Problem {
   size = survey.heights.size
   if survey.width < 1 or size == 0 { fail :no_cells }
