@@ -1,5 +1,5 @@
 // One step of aging: slopes creep, the water cuts its bed, and it carries what it cut downstream.
-import ./deltas { build_deltas, is_under_water }
+import ./deltas { build_deltas, is_seabed_submerged }
 import ./drainage { Drainage, Link, lookahead }
 import ./grid { Grid, max_cells }
 import ./ground {
@@ -54,7 +54,7 @@ pub fn wear(edit cells: [Ground], grid: Grid, habits: Habits) -> Int {
 
 // The water's part of a step, over ground that has crept already.
 fn run_water(edit cells: [Ground], drainage: Drainage, habits: Habits) -> Int {
-  proved require is_under_water(cells, drainage)
+  proved require is_seabed_submerged(cells, drainage)
   proved require every cell, ground in cells { drainage.is_filled_right(cell, ground.height) }
   claim terminates
   claim never panics
@@ -66,18 +66,18 @@ fn run_water(edit cells: [Ground], drainage: Drainage, habits: Habits) -> Int {
   }
 
   // No lake's bed ends up more than halfway to the surface that it had, rounded up.
-  claim every at, link in drainage.links {
+  claim every link in drainage.links {
     bed = Int((old cells)[link.cell].height)
-    if at >= drainage.sea.size and bed < link.level {
+    if not drainage.is_sea(link.cell) and bed < link.level {
       2 * (cells[link.cell].height - bed) <= link.level - bed + 1
     }
   }
 
   flows = drainage.flows(cells)
   var waters = cut_beds(edit cells, drainage.links, flows, drainage.grid.sea_level, habits)
-  sea_size = drainage.sea.size
-  from_land = carry_loads(edit cells, edit waters, drainage.links, flows, sea_size, habits)
-  from_sea = build_deltas(edit cells, drainage, waters[..sea_size].map(water => water.load))
+  first_land = drainage.first_land_link()
+  from_land = carry_loads(edit cells, edit waters, drainage.links, flows, first_land, habits)
+  from_sea = build_deltas(edit cells, drainage, waters[..first_land].map(water => water.load))
 
   // A sea that's above all the ground can't build a spike, since nothing under it is cut.
   proof rises_only_if_cut(old cells, cells)
@@ -205,27 +205,27 @@ fn cut_beds(
 }
 
 // Passes each load downstream, less what settles, and returns how much left the map. What reaches
-// the sea is left in its waters, which are the first `sea_size`.
+// the sea is left in its waters, which are those before `first_land`.
 fn carry_loads(
   edit cells: [Ground],
   edit waters: [Water],
   links: [Link],
   flows: [Int],
-  sea_size: Size,
+  first_land: Size,
   habits: Habits,
 ) -> Int {
   proved require waters.size == links.size and every water in waters { water.load >= 0 }
   proved require total_height(cells) + total_load(waters) <= max_total
-  proved require are_sound(links, flows, cells.size) and sea_size <= links.size
+  proved require are_sound(links, flows, cells.size) and first_land <= links.size
   claim never panics
-  claim total_height(cells) + total_load(waters[..sea_size]) + result
+  claim total_height(cells) + total_load(waters[..first_land]) + result
     == total_height(old cells) + total_load(old waters)
   claim keeps_fixed(old cells, cells) and only_wears(old cells, cells)
   claim result >= 0 and every water in waters { water.load >= 0 }
   claim every cell, was in old cells {
     cells[cell].height == was.height
       or (cells[cell].height > was.height
-        and any at in sea_size..links.size { links[at].cell == cell })
+        and any at in first_land..links.size { links[at].cell == cell })
   }
 
   claim every at, link in links {
@@ -239,7 +239,7 @@ fn carry_loads(
   }
 
   var carried_off = 0
-  for at in reverse sea_size..links.size {
+  for at in reverse first_land..links.size {
     invariant total_height(cells) + total_load(waters) + carried_off
       == total_height(old cells) + total_load(old waters)
     invariant every span: Span {

@@ -35,15 +35,16 @@ spec fn are_beds(cells: [Ground], drainage: Drainage, beds: [Bed]) -> Bool {
   }
 }
 
-pub spec fn is_under_water(cells: [Ground], drainage: Drainage) -> Bool {
-  cells.size == drainage.grid.size() and every at, link in drainage.links {
-    if at < drainage.sea.size { cells[link.cell].height < drainage.grid.sea_level }
+// The ground in each of the sea's cells is below sea level.
+pub spec fn is_seabed_submerged(cells: [Ground], drainage: Drainage) -> Bool {
+  cells.size == drainage.grid.size() and every link in drainage.links {
+    if drainage.is_sea(link.cell) { cells[link.cell].height < drainage.grid.sea_level }
   }
 }
 
 // Takes the load that has entered each of the sea's links, and returns how much left the map.
 pub fn build_deltas(edit cells: [Ground], drainage: Drainage, take loads: List<Int>) -> Int {
-  proved require is_under_water(cells, drainage) and loads.size == drainage.sea.size
+  proved require is_seabed_submerged(cells, drainage) and loads.size == drainage.sea.size
   proved require total_height(cells) + loads.sum() <= max_total
     and every load in loads { load >= 0 }
   claim terminates
@@ -71,7 +72,7 @@ pub fn build_deltas(edit cells: [Ground], drainage: Drainage, take loads: List<I
 }
 
 fn chart_beds(cells: [Ground], drainage: Drainage) -> List<Bed> {
-  proved require is_under_water(cells, drainage)
+  proved require is_seabed_submerged(cells, drainage)
   claim never panics
   claim are_beds(cells, drainage, result) and result.size == drainage.sea.size
 
@@ -141,7 +142,8 @@ fn fan_out(
       for turn, neighbor in grid.around(cell) {
         invariant waiting.items().size <= waited + turn
 
-        if beds.get(drainage.positions[neighbor.cell]) is some(bed) and not bed.is_passed {
+        beside = drainage.positions[neighbor.cell]
+        if drainage.is_sea_link(beside) and not beds[beside].is_passed {
           distance = grid.squared_distance(center, neighbor.cell)
           waiting.push((distance, cells[neighbor.cell].height, u32(neighbor.cell)), (a, b) => a < b)
         }

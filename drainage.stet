@@ -30,16 +30,20 @@ pub type Drainage {
   claim every cell, at in @positions { at < @links.size and @links[at].cell == cell }
   claim every at, link in @links { link.cell < @positions.size and @positions[link.cell] == at }
   claim begins_with_sea(@grid, @links, @sea)
-  claim every at, link in @links { at < @sea.size or drains(@grid, @links, at, link) }
+  claim every at, link in @links { belongs_to_sea(@sea, at) or drains(@grid, @links, at, link) }
   // No neighbor offers a steeper way down than the one that a link takes.
   claim every link in @links {
     every other, at in @positions { is_no_steeper(@grid, @links, link, other, @links[at].level) }
   }
 
-// The first links are the sea's. They're at sea level, and have nothing downstream.
+// The sea's links come first, so a position says whether a link is one of them. This is the claims'
+// own test, and the code asks `is_sea_link`.
+spec fn belongs_to_sea(sea: [u32], at: Int) -> Bool { at < sea.size }
+
+// The sea's links are for its cells. They're at sea level, and have nothing downstream.
 spec fn begins_with_sea(grid: Grid, links: [Link], sea: [u32]) -> Bool {
   sea.size <= links.size and every at, link in links {
-    if at < sea.size {
+    if belongs_to_sea(sea, at) {
       link.cell == sea[at] and link.level == grid.sea_level and link.next is none
     }
   }
@@ -75,12 +79,21 @@ pub spec fn Drainage.below(self, cell: Int) -> Int? {
 }
 
 pub spec fn Drainage.is_sea(self, cell: Int) -> Bool {
-  @positions.get(cell) is some(at) and at < @sea.size
+  @positions.get(cell) is some(at) and belongs_to_sea(@sea, at)
+}
+
+// The links before this position are the sea's, and the rest are the land's.
+pub fn Drainage.first_land_link(self) -> Size { @sea.size }
+
+pub fn Drainage.is_sea_link(self, at: Int) -> Bool {
+  claim if @links.get(at) is some(link) { result == @is_sea(link.cell) }
+
+  at < @first_land_link()
 }
 
 // Like a link's `next`, but a mouth has none, since basins and rivers end there.
 pub fn Drainage.next_on_land(self, link: Link) -> u32? {
-  if link.next is some(next) and next >= @sea.size { next } else { none }
+  if link.next is some(next) and not @is_sea_link(next) { next } else { none }
 }
 
 // Like `below`, but a mouth has none.
@@ -93,7 +106,7 @@ pub spec fn Drainage.land_below(self, cell: Int) -> Int? {
 pub spec fn Drainage.is_filled_right(self, cell: Int, height: Int) -> Bool {
   position = @positions.get(cell) else return false
   link = @links[position]
-  position < @sea.size
+  @is_sea(cell)
     or link.level == height
     or (link.level > height
       and not @grid.is_open(cell)

@@ -2,13 +2,17 @@
 // this runs.
 part of drainage
 
-spec fn is_under(cells: [Ground], cell: Int, level: Int) -> Bool {
+spec fn is_ground_below(cells: [Ground], cell: Int, level: Int) -> Bool {
   cells.get(cell) is some(ground) and ground.height < level
 }
 
 // What a step between two cells at one level adds to a way's length. Within a lake, that's nothing.
 spec fn step_length(grid: Grid, cells: [Ground], level: Int, from: Int, to: Int) -> Int {
-  if is_under(cells, from, level) and is_under(cells, to, level) { 0 } else { grid.run(from, to) }
+  if is_ground_below(cells, from, level) and is_ground_below(cells, to, level) {
+    0
+  } else {
+    grid.run(from, to)
+  }
 }
 
 // How far the water at a position goes before it has a way down, or its route ends.
@@ -47,7 +51,7 @@ spec fn Drainage.length_along(self, cells: [Ground], way: [Size]) -> Int? {
 // The sea, an open edge and any cell with a lower neighbor are the ways off a flat.
 spec fn Drainage.is_way_off(self, at: Int) -> Bool {
   link = @links.get(at) else return false
-  at < @sea.size or @grid.is_open(link.cell) or any beside in @links {
+  @is_sea(link.cell) or @grid.is_open(link.cell) or any beside in @links {
     @grid.touches(link.cell, beside.cell) and beside.level < link.level
   }
 }

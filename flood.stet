@@ -40,7 +40,7 @@ type Flood {
       and @spots[link.cell].level == link.level
   }
   claim begins_with_sea(@grid, @links, @sea)
-  claim every at, link in @links { at < @sea.size or drains(@grid, @links, at, link) }
+  claim every at, link in @links { belongs_to_sea(@sea, at) or drains(@grid, @links, at, link) }
   claim every link in @links { is_steepest(@grid, @links, @spots, link) }
   claim every at in @shore.items() { at < @links.size and @links[at].level == @tide }
   claim are_costs(@grid, @cells, @links, @costs)
@@ -66,7 +66,7 @@ type Flood {
   }
   // Linked land is dry, or else its water is held in on every side, up to the level of its way out.
   claim every at, link in @links {
-    at < @sea.size
+    belongs_to_sea(@sea, at)
       or link.level == @cells[link.cell].height
       or (link.level > @cells[link.cell].height
         and link.next is some(next)
@@ -325,7 +325,7 @@ fn Flood.fill_hollow(edit self) {
   spec first = old @links.size - 1
   spec cost = (old @costs)[first]
 
-  proved require is_under(@cells, @links[@links.size - 1].cell, @tide)
+  proved require is_ground_below(@cells, @links[@links.size - 1].cell, @tide)
   proved require @costs[@links.size - 1] != off_to_sea and @is_front(@costs[@links.size - 1])
   proved require @has_no_slope_left() and @has_whole_lakes(@links.size - 1)
   claim terminates

@@ -87,7 +87,7 @@ spec fn Flood.has_filled_around(self, at: Int) -> Bool {
 // Any lake that has a link before this position is linked in full.
 spec fn Flood.has_whole_lakes(self, end: Int) -> Bool {
   every at, link in @links {
-    if at < end and is_under(@cells, link.cell, link.level) { @has_filled_around(at) }
+    if at < end and is_ground_below(@cells, link.cell, link.level) { @has_filled_around(at) }
   }
 }
 
@@ -95,7 +95,7 @@ spec fn Flood.has_whole_lakes(self, end: Int) -> Bool {
 spec fn Flood.is_lake_from(self, first: Int, cost: Cost) -> Bool {
   every at, link in @links {
     if at >= first {
-      link.level == @tide and is_under(@cells, link.cell, @tide) and @costs[at] == cost
+      link.level == @tide and is_ground_below(@cells, link.cell, @tide) and @costs[at] == cost
     }
   }
 }

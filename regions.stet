@@ -152,12 +152,12 @@ pub fn find_basins(drainage: Drainage) -> List<Basin> {
     }
 
     invariant every cell, basin in basin_of_cell {
-      if drainage.sea.size <= drainage.positions[cell] < at {
+      if not drainage.is_sea(cell) and drainage.positions[cell] < at {
         0 <= basin < basins.size and drainage.drains_through(cell, basins[basin].outlet)
       }
     }
 
-    if at < drainage.sea.size { continue }
+    if drainage.is_sea_link(at) { continue }
     if drainage.next_on_land(link) is some(next) {
       basin_of_cell[link.cell] = basin_of_cell[links[next].cell]
     } else {
@@ -171,7 +171,7 @@ pub fn find_basins(drainage: Drainage) -> List<Basin> {
       are_in_order(each_basin.cells) and every earlier in each_basin.cells { earlier < cell }
     }
 
-    if drainage.positions[cell] >= drainage.sea.size { basins[basin].cells.push(cell) }
+    if not drainage.is_sea_link(drainage.positions[cell]) { basins[basin].cells.push(cell) }
   }
 
   basins.sort_by(basin => (-basin.cells.size, basin.outlet))

@@ -105,7 +105,9 @@ pub fn find_rivers(
   claim every stretch in result { ends_right(drainage, flows, springs, stretch) }
   claim result.all_distinct(stretch => stretch.cells.first())
   claim every at, link in drainage.links {
-    if at >= drainage.sea.size and drainage.gathers(springs, at) > 0 { covers(result, link.cell) }
+    if not drainage.is_sea(link.cell) and drainage.gathers(springs, at) > 0 {
+      covers(result, link.cell)
+    }
   }
 
   inflows = add_up_inflows(drainage, flows, depths, min_flow)
@@ -139,11 +141,11 @@ pub fn find_rivers(
   prove every head in heads { covers(network, drainage.links[head].cell) }
   prove every stretch in network { is_whole(drainage, inflows, stretch) }
   prove every at, link in drainage.links {
-    if at >= drainage.sea.size and inflows[at].is_head() { covers(network, link.cell) }
+    if not drainage.is_sea_link(at) and inflows[at].is_head() { covers(network, link.cell) }
   }
 
   prove every at, link in drainage.links {
-    if at >= drainage.sea.size and inflows[at].sources > 0 { covers(network, link.cell) }
+    if not drainage.is_sea_link(at) and inflows[at].sources > 0 { covers(network, link.cell) }
   } by {
     is_in_a_stretch(drainage, inflows, network, at)
   }
@@ -213,12 +215,12 @@ fn add_up_inflows(drainage: Drainage, flows: [Int], depths: [u32], min_flow: Int
 fn rank_heads(drainage: Drainage, inflows: [Inflow]) -> List<Int> {
   proved require inflows.size == drainage.links.size
   claim every head in result {
-    drainage.sea.size <= head < inflows.size and inflows[head].is_head()
+    0 <= head < inflows.size and not drainage.is_sea_link(head) and inflows[head].is_head()
   }
 
   claim result.all_distinct(head => head)
   claim every at, inflow in inflows {
-    if at >= drainage.sea.size and inflow.is_head() { result.has(at) }
+    if not drainage.is_sea_link(at) and inflow.is_head() { result.has(at) }
   }
 
   claim every rank in 1..result.size {
@@ -227,7 +229,7 @@ fn rank_heads(drainage: Drainage, inflows: [Inflow]) -> List<Int> {
 
   var heads = List<Int>()
   for at, inflow in inflows {
-    if at >= drainage.sea.size and inflow.is_head() { heads.push(at) }
+    if not drainage.is_sea_link(at) and inflow.is_head() { heads.push(at) }
   }
 
   heads.sort_by(at => (-Int(inflows[at].sources), drainage.links[at].cell))
@@ -243,9 +245,11 @@ fn follow(
   head: Int,
 ) -> Stretch {
   proved require are_handed_on(drainage, inflows, 0)
-  proved require drainage.sea.size <= head < inflows.size and inflows[head].sources > 0
+  proved require 0 <= head < inflows.size
+    and not drainage.is_sea_link(head)
+    and inflows[head].sources > 0
   proved require flows.size == inflows.size and every at, inflow in inflows {
-    if at >= drainage.sea.size and inflow.is_head() { ranks.has(at) }
+    if not drainage.is_sea_link(at) and inflow.is_head() { ranks.has(at) }
   }
 
   claim never panics
@@ -260,7 +264,7 @@ fn follow(
 
   claim every cell in result.cells {
     drainage.positions.get(cell) is some(at)
-      and at >= drainage.sea.size
+      and not drainage.is_sea_link(at)
       and inflows[at].sources == result.sources
   }
 
@@ -329,12 +333,13 @@ spec fn is_whole(drainage: Drainage, inflows: [Inflow], stretch: Stretch) -> Boo
 
 // Going up a river that carries on alone leads to the head of a stretch, which comes back down it.
 proof fn is_in_a_stretch(drainage: Drainage, inflows: [Inflow], network: [Stretch], at: Int) {
-  require drainage.sea.size <= at < inflows.size
+  require 0 <= at < inflows.size
+    and not drainage.is_sea_link(at)
     and inflows.size == drainage.links.size
     and are_fed(drainage, inflows, 0)
   require every stretch in network { is_whole(drainage, inflows, stretch) }
   require every head, link in drainage.links {
-    if head >= drainage.sea.size and inflows[head].is_head() { covers(network, link.cell) }
+    if not drainage.is_sea_link(head) and inflows[head].is_head() { covers(network, link.cell) }
   }
 
   decreases inflows.size - at

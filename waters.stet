@@ -27,7 +27,7 @@ internal fn Waters.of(grid: Grid, cells: [Ground]) -> Waters {
   drainage = Drainage.of(grid, cells)
   depths = List.filled_by(drainage.links.size, at => {
     link = drainage.links[at]
-    if at < drainage.sea.size { u32(0) } else { u32(Int(link.level) - cells[link.cell].height) }
+    if drainage.is_sea_link(at) { u32(0) } else { u32(Int(link.level) - cells[link.cell].height) }
   })
 
   Waters { flows: drainage.flows(cells), depths, drainage }
@@ -165,7 +165,7 @@ pub fn Waters.sea(self) -> List<Int> {
 
   var cells = List<Int>()
   for cell, at in @drainage.positions {
-    if at < @drainage.sea.size { cells.push(cell) }
+    if @drainage.is_sea_link(at) { cells.push(cell) }
   }
 
   cells
