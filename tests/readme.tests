@@ -22,7 +22,12 @@ test "the example gives the answers that README.md shows" {
     5612, 3322, 2253, 3349, 5635,
   ]
   expect terrain.ledger() == Ledger { removed: 4979, deposited: 3552, carried_off: 1427 }
-  expect terrain.waters().lakes().map(lake => (lake.cells, lake.level)) == [([7], 4000)]
+
+  waters = terrain.waters()
+  expect waters.lakes().map(lake => (lake.level, lake.cells)) == [(4000, [7])]
+  expect waters.basins().map(basin => (basin.cells.size, basin.outlet)) == [(20, 17)]
+  expect waters.rivers(min_flow: 200).map(stretch => (stretch.cells, stretch.sources))
+    == [([17], 6), ([7, 12], 2), ([6], 1), ([8], 1), ([11], 1), ([13], 1), ([16], 1), ([18], 1)]
 
   terrain.raise(:everywhere(500))
   terrain.age(5)
