@@ -139,9 +139,9 @@ Four things may surprise you:
 Stet's prover checks each statement in this section for every possible input.
 
 These hold for the ground, however it's aged and raised:
-- Ground removed equals ground deposited plus ground carried off. The heights add up to the survey's,
-  plus what's been raised, less what's been carried off. What's deposited is exactly the sediment on
-  the map.
+- Ground removed equals ground deposited plus ground carried off. The heights add up to the
+  survey's, plus what's been raised, less what's been carried off. What's deposited is exactly the
+  sediment on the map.
 - Aging never lifts bedrock or adds to the total raised, and no cell's sediment is negative.
 - A cell that the survey fixed never changes height.
 - A call to `age` takes no cell above the highest ground that the map had when the call began. So
@@ -154,8 +154,8 @@ These hold for the ground, however it's aged and raised:
 
 These hold for each rise:
 - Each cell that isn't fixed goes up by exactly its rise, with its sediment as thick as before.
-- The total raised grows by just those rises. The ledger's other three numbers and the sea level stay
-  as they were.
+- The total raised grows by just those rises. The ledger's other three numbers and the sea level
+  stay as they were.
 - It's accepted exactly when it has a number in range for each cell, every height still fits in 32
   bits, and the total raised is still at most 2^60.
 - A refused rise changes nothing, and nor does a rise of 0.
