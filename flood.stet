@@ -234,13 +234,11 @@ fn Flood.spread(edit self) {
     decreases 2 * @work_left() - sides_done
     invariant @spread_from(old self) and @has_no_slope_left() and @has_whole_lakes(@links.size)
     invariant 0 <= sides_done <= @shore.items().size
-    invariant every turn, at in @shore.items() {
-      if turn < sides_done {
-        @has_spread_by(at, straight) and @costs_at_most(@costs[at], extra: diagonal)
-      } else {
-        @costs_at_most(@costs[at], extra: straight)
-      }
-    }
+    invariant every turn in 0..sides_done { @has_spread_by(@shore.items()[turn], straight) }
+
+    // Nothing linked so far costs more than the next turn of either kind.
+    invariant if @shore.first() is some(at) { @costs_at_most(@costs[at], extra: diagonal) }
+    invariant if @shore.get(sides_done) is some(at) { @costs_at_most(@costs[at], extra: straight) }
 
     if @shore.get(sides_done) is some(at) and @cost_by(at, straight) <= @cost_by(first, diagonal) {
       @spread_by(at, straight)
@@ -256,6 +254,8 @@ fn Flood.spread(edit self) {
 // The cost of a way that comes to this position by a step of this length.
 fn Flood.cost_by(self, at: u32, run: Run) -> Cost {
   proved require at < @links.size
+  claim never panics
+  claim result.is_exactly(@costs[at], extra: run)
 
   @costs[at].plus(run)
 }
