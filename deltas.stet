@@ -125,8 +125,10 @@ fn fan_out(
   loop {
     decreases 8 * beds.count(bed => not bed.is_passed) + waiting.items().size
     invariant are_beds(cells, drainage, beds) and only_silts(old cells, cells, drainage)
-    invariant total_height(cells) + left == total_height(old cells) + load and 0 <= left <= load
     invariant drainage.is_sea(cell) and every entry in waiting.items() { drainage.is_sea(entry.2) }
+
+    // What has gone from the load is on the seabed.
+    invariant total_height(cells) + left == total_height(old cells) + load and 0 <= left <= load
 
     at = drainage.positions[cell]
     if beds[at].seaward is none { return (left, none) }
@@ -138,10 +140,7 @@ fn fan_out(
       if left == 0 { return (0, none) }
 
       beds[at].is_passed = true
-      spec waited = waiting.items().size
-      for turn, neighbor in grid.around(cell) {
-        invariant waiting.items().size <= waited + turn
-
+      for neighbor in grid.around(cell) {
         beside = drainage.positions[neighbor.cell]
         if drainage.is_sea_link(beside) and not beds[beside].is_passed {
           distance = grid.squared_distance(center, neighbor.cell)

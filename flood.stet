@@ -340,10 +340,12 @@ fn Flood.fill_hollow(edit self) {
     decreases @spots.size - @links.size + waiting.items().size
     invariant every entry in waiting.items() { first <= entry.1 < @links.size }
     invariant first <= at < @links.size and @is_lake_from(first, cost)
-    invariant @grew_from(old self) and @is_front(cost) and @has_whole_lakes(first)
     invariant every later in first..@links.size {
       later == at or @has_filled_around(later) or any entry in waiting.items() { entry.1 == later }
     }
+
+    // A lake adds nothing to a way's length, so filling it leaves the flood's front where it was.
+    invariant @grew_from(old self) and @is_front(cost) and @has_whole_lakes(first)
 
     around = @grid.around(@links[at].cell)
     spec followed = @links.size - waiting.items().size
